@@ -1,0 +1,14 @@
+# Notes
+
+## Open questions
+- SPEC.md says that "the builder" draws the memory map. That's taken to mean whoever builds this
+  package, so there's one map, the phrasebook's, and callers can't draw another.
+
+## Rules that must always hold
+1. A byte that I write to RAM reads back through every mirror, and no other byte changes.
+2. I can reach every byte of my cartridge by selecting its bank.
+3. No write ever changes my cartridge.
+4. Each register access reaches its device exactly once, in order, and nothing else reaches one.
+5. An access takes constant time and allocates nothing, even if it switches banks. A hundred
+   million of them take seconds.
+6. No address, value or bank number that an emulated program comes up with can crash my emulator.
