@@ -2,61 +2,150 @@
 // processor and everything else.
 //
 //     0000-5FFF  8 KiB of RAM, three times over
-//     6000-FFFF  unmapped
+//     7000-7001  the bank number, low byte first
+//     8000-BFFF  the switchable window, which shows that bank of the cartridge
+//     C000-FFFF  the fixed window, which shows bank 0
+//
+// Every other address is unmapped.
 
 pub module
 
+import hint
+
 pub const ram_size = 0x2000
+pub const bank_size = 0x4000
+
+// A sixteen-bit bank number reaches this many bytes, which is 1 GiB.
+pub const max_cartridge_size = 0x1_0000 * bank_size
+
+// These are addresses.
+pub const bank_low: u16 = 0x7000
+pub const bank_high: u16 = 0x7001
+pub const switchable_window: u16 = 0x8000
+pub const fixed_window: u16 = 0xc000
 
 // What a read gives if nothing answers it, since the data lines are pulled high.
 pub const open_bus: u8 = 0xff
 
 // The first address after RAM's last mirror.
 const mirrors_end = 0x6000
+const registers_start = 0x7000
 
 // An address's top four bits choose a page, and the rest are an offset into it.
 const page_size = 0x1000
 const page_count = 16
 
-// RAM and a blank page for unmapped addresses lie in one list, in that order. So a read never has
-// to ask which of them it's for.
+// RAM, a blank page for unmapped addresses and the cartridge lie in one list, in that order. So a
+// read never has to ask which of them it's for, which is a branch that's hard to predict.
 const blank_start = ram_size
+const rom_start = blank_start + page_size
 
-type PageKind = writable | read_only
+type PageKind = writable | read_only | registers
 
-// `start` is where the page's bytes begin in the bus's memory.
+// `start` is where the page's bytes begin in the bus's memory. This is a record, and not a variant
+// whose cases hold the start, since matching on those cases would bring that branch back.
 type Page { kind: PageKind, start: u32 }
 
 const unmapped_page = Page { kind: :read_only, start: blank_start }
 
-pub type Bus { pages: [Page; page_count], memory: List<u8> }
+pub type Bus {
+  pages: [Page; page_count],
+  memory: List<u8>,
+  // The bank that the switchable window shows.
+  pub readonly bank: u16,
+}
 
-// Makes a bus as it is at power-on, with RAM full of zeros.
-pub fn Bus.new() -> Bus {
-  var memory = List.filled(ram_size, u8(0))
-  memory.grow_by(page_size, open_bus)
+// The cartridge has bytes that no bank number could reach.
+pub data CartridgeTooLarge { size: Size }
 
+CartridgeTooLarge is Shown {
+  fn text(self) -> Text {
+    "the cartridge has {@size} bytes, but bank numbers only reach {max_cartridge_size}"
+  }
+}
+
+// Makes a bus as it is at power-on, with RAM full of zeros and bank 0 in both windows. It keeps its
+// own copy of the cartridge, which needn't be a whole number of banks.
+pub fn Bus.new(cartridge: [u8]) -> Bus fails CartridgeTooLarge {
+  if cartridge.size > max_cartridge_size { fail CartridgeTooLarge { size: cartridge.size } }
+
+  memory = lay_out_memory(cartridge)
   var pages = [unmapped_page; page_count]
   for address in 0..mirrors_end by page_size {
     pages[address / page_size] = Page { kind: :writable, start: u32(address % ram_size) }
   }
 
-  Bus { pages, memory }
+  pages[registers_start / page_size].kind = :registers
+  point_window(edit pages, switchable_window, 0, memory.size)
+  point_window(edit pages, fixed_window, 0, memory.size)
+  Bus { pages, memory, bank: 0 }
 }
 
-// Reads a byte as the processor would.
+// Reads a byte as the processor would. Unmapped addresses, and whatever a window shows beyond the
+// cartridge's end, give `open_bus`.
 pub fn Bus.read(self, address: u16) -> u8 {
   page = @pages[address / page_size]
+  if page.kind == :registers { return @read_register(address) }
   @memory[page.locate(address)]
 }
 
-// Writes a byte as the processor would. A write to an unmapped address does nothing.
+// Writes a byte as the processor would. A write to ROM or to an unmapped address does nothing.
 pub fn Bus.write(edit self, address: u16, value: u8) {
   page = @pages[address / page_size]
   match page.kind {
     :writable => @memory[page.locate(address)] = value
     :read_only => {}
+    :registers => @write_register(address, value)
   }
+}
+
+fn Bus.read_register(self, address: u16) -> u8 {
+  hint.no_inline()  // This keeps `read` small enough to be inlined in a processor's loop.
+
+  match address {
+    phrasebus.bank_low => u8(@bank & 0xff)
+    phrasebus.bank_high => u8(@bank >> 8)
+    else => open_bus
+  }
+}
+
+fn Bus.write_register(edit self, address: u16, value: u8) {
+  hint.no_inline()  // This does the same for `write`.
+
+  match address {
+    phrasebus.bank_low => @select_bank((@bank & 0xff00) | value)
+    phrasebus.bank_high => @select_bank((u16(value) << 8) | (@bank & 0xff))
+    else => {}
+  }
+}
+
+fn Bus.select_bank(edit self, bank: u16) {
+  @bank = bank
+  point_window(edit @pages, switchable_window, bank, @memory.size)
+}
+
+// Points a window's pages at a bank. Those that fall beyond the cartridge's end are left unmapped.
+fn point_window(edit pages: [Page; page_count], window: u16, bank: u16, memory_size: Size) {
+  for index in 0..bank_size / page_size {
+    start = rom_start + Int(bank) * bank_size + index * page_size
+    pages[window / page_size + index] = if start < memory_size {
+      Page { kind: :read_only, start: u32(start) }
+    } else {
+      unmapped_page
+    }
+  }
+}
+
+// Returns RAM, the blank page and the cartridge, whose last page is filled out with blanks.
+fn lay_out_memory(cartridge: [u8]) -> List<u8> {
+  size = rom_start + cartridge.size.round_up(page_size)
+  var memory = List<u8>()
+  memory.reserve(size)
+  memory.grow_to(blank_start, 0)
+  memory.grow_to(rom_start, open_bus)
+  memory.extend(cartridge)
+  memory.grow_to(size, open_bus)
+  memory
 }
 
 // Returns where in the bus's memory an address in this page is kept.
