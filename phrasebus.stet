@@ -3,6 +3,8 @@
 //
 //     0000-5FFF  8 KiB of RAM, three times over
 //     7000-7001  the bank number, low byte first
+//     7100-71FF  the keypad's registers
+//     7200-72FF  the display's registers
 //     8000-BFFF  the switchable window, which shows that bank of the cartridge
 //     C000-FFFF  the fixed window, which shows bank 0
 //
@@ -21,6 +23,8 @@ pub const max_cartridge_size = 0x1_0000 * bank_size
 // These are addresses.
 pub const bank_low: u16 = 0x7000
 pub const bank_high: u16 = 0x7001
+pub const keypad_base: u16 = 0x7100
+pub const display_base: u16 = 0x7200
 pub const switchable_window: u16 = 0x8000
 pub const fixed_window: u16 = 0xc000
 
@@ -48,11 +52,20 @@ type Page { kind: PageKind, start: u32 }
 
 const unmapped_page = Page { kind: :read_only, start: blank_start }
 
-pub type Bus {
+// Something with registers, which are numbered by an address's low byte. The bus makes one call
+// for each access, before that access returns, so a read may have effects, such as taking a key.
+pub trait Device: Owned {
+  read(edit self, register: u8) -> u8
+  write(edit self, register: u8, value: u8)
+}
+
+pub type Bus<Keys: Device, Screen: Device> {
   pages: [Page; page_count],
   memory: List<u8>,
   // The bank that the switchable window shows.
   pub readonly bank: u16,
+  pub keypad: Keys,
+  pub display: Screen,
 }
 
 // The cartridge has bytes that no bank number could reach.
@@ -66,7 +79,8 @@ CartridgeTooLarge is Shown {
 
 // Makes a bus as it is at power-on, with RAM full of zeros and bank 0 in both windows. It keeps its
 // own copy of the cartridge, which needn't be a whole number of banks.
-pub fn Bus.new(cartridge: [u8]) -> Bus fails CartridgeTooLarge {
+pub fn Bus.new(cartridge: [u8], take keypad: Keys, take display: Screen) -> Bus<Keys, Screen>
+    fails CartridgeTooLarge {
   if cartridge.size > max_cartridge_size { fail CartridgeTooLarge { size: cartridge.size } }
 
   memory = lay_out_memory(cartridge)
@@ -78,12 +92,12 @@ pub fn Bus.new(cartridge: [u8]) -> Bus fails CartridgeTooLarge {
   pages[registers_start / page_size].kind = :registers
   point_window(edit pages, switchable_window, 0, memory.size)
   point_window(edit pages, fixed_window, 0, memory.size)
-  Bus { pages, memory, bank: 0 }
+  Bus { pages, memory, bank: 0, keypad, display }
 }
 
 // Reads a byte as the processor would. Unmapped addresses, and whatever a window shows beyond the
 // cartridge's end, give `open_bus`.
-pub fn Bus.read(self, address: u16) -> u8 {
+pub fn Bus.read(edit self, address: u16) -> u8 {
   page = @pages[address / page_size]
   if page.kind == :registers { return @read_register(address) }
   @memory[page.locate(address)]
@@ -99,12 +113,14 @@ pub fn Bus.write(edit self, address: u16, value: u8) {
   }
 }
 
-fn Bus.read_register(self, address: u16) -> u8 {
+fn Bus.read_register(edit self, address: u16) -> u8 {
   hint.no_inline()  // This keeps `read` small enough to be inlined in a processor's loop.
 
   match address {
     phrasebus.bank_low => u8(@bank & 0xff)
     phrasebus.bank_high => u8(@bank >> 8)
+    _ if (address & 0xff00) == keypad_base => @keypad.read(u8(address & 0xff))
+    _ if (address & 0xff00) == display_base => @display.read(u8(address & 0xff))
     else => open_bus
   }
 }
@@ -115,6 +131,8 @@ fn Bus.write_register(edit self, address: u16, value: u8) {
   match address {
     phrasebus.bank_low => @select_bank((@bank & 0xff00) | value)
     phrasebus.bank_high => @select_bank((u16(value) << 8) | (@bank & 0xff))
+    _ if (address & 0xff00) == keypad_base => @keypad.write(u8(address & 0xff), value)
+    _ if (address & 0xff00) == display_base => @display.write(u8(address & 0xff), value)
     else => {}
   }
 }

@@ -1,13 +1,12 @@
-import phrasebus { Bus }
-import ./helpers { made_up_cartridge, select_bank }
+import ./helpers { RecordingBus, made_up_cartridge, recording_bus, select_bank }
 
-fn read_window(edit bus: Bus, start: Int) -> List<u8> {
+fn read_window(edit bus: RecordingBus, start: Int) -> List<u8> {
   List.filled_by(0x4000, offset => bus.read(u16(start + offset)))
 }
 
 test "at power-on, both windows show bank 0" {
   cartridge = made_up_cartridge(0x8000)
-  var bus = Bus.new(cartridge)
+  var bus = recording_bus(cartridge)
   expect bus.bank == 0
   expect read_window(edit bus, 0x8000) == cartridge[..0x4000]
   expect read_window(edit bus, 0xc000) == cartridge[..0x4000]
@@ -15,7 +14,7 @@ test "at power-on, both windows show bank 0" {
 
 test "every byte of a megabyte cartridge is in its bank" {
   cartridge = made_up_cartridge(1 << 20)
-  var bus = Bus.new(cartridge)
+  var bus = recording_bus(cartridge)
   for bank in 0..64 {
     select_bank(edit bus, bank)
     expect read_window(edit bus, 0x8000) == cartridge[bank * 0x4000..(bank + 1) * 0x4000]
@@ -27,7 +26,7 @@ test "every byte of a megabyte cartridge is in its bank" {
 test "a cartridge of any size reads as itself, and then as FF" {
   size = each(0, 1, 0x0fff, 0x1000, 0x1001, 0x3fff, 0x4000, 0x4001, 0x7fff)
   var expected = made_up_cartridge(size)
-  var bus = Bus.new(expected)
+  var bus = recording_bus(expected)
   expected.grow_to(0xc000, 0xff)
   for bank in 0..3 {
     select_bank(edit bus, bank)
@@ -38,7 +37,7 @@ test "a cartridge of any size reads as itself, and then as FF" {
 }
 
 test "a bank that the cartridge lacks reads as FF, and doesn't wrap around" {
-  var bus = Bus.new(made_up_cartridge(0x8000))
+  var bus = recording_bus(made_up_cartridge(0x8000))
   for bank in 2..=0xffff {
     select_bank(edit bus, bank)
     expect bus.read(0x8000) == 0xff and bus.read(0xbfff) == 0xff
@@ -50,7 +49,7 @@ test "a bank that the cartridge lacks reads as FF, and doesn't wrap around" {
 
 test "each half of the bank number takes effect at once, keeps the other, and reads back" {
   cartridge = made_up_cartridge(259 * 0x4000)
-  var bus = Bus.new(cartridge)
+  var bus = recording_bus(cartridge)
   steps: List<(u16, u8, Int)> = [(0x7000, 2, 2), (0x7001, 1, 258), (0x7000, 1, 257), (0x7001, 0, 1)]
   for (register, value, bank) in steps {
     bus.write(register, value)
@@ -62,7 +61,7 @@ test "each half of the bank number takes effect at once, keeps the other, and re
 
 test "writing to every address, under any bank, leaves the cartridge as it was" {
   cartridge = made_up_cartridge(0x8000)
-  var bus = Bus.new(cartridge)
+  var bus = recording_bus(cartridge)
   select_bank(edit bus, each(0, 1, 2))
   for address in 0..=0xffff {
     if address is not 0x7000..=0x7001 { bus.write(u16(address), 0xfe) }
@@ -78,7 +77,7 @@ test "writing to every address, under any bank, leaves the cartridge as it was" 
 }
 
 test "a write to a window doesn't land in RAM or switch banks" {
-  var bus = Bus.new(made_up_cartridge(0x4000))
+  var bus = recording_bus(made_up_cartridge(0x4000))
   for address in 0x8000..=0xffff { bus.write(u16(address), 1) }
   expect bus.bank == 0
   for address in 0..0x2000 { expect bus.read(u16(address)) == 0 }

@@ -1,9 +1,31 @@
-import phrasebus { Bus }
+import phrasebus { Bus, Device }
+
+pub type Access = read(u8) | write(u8, u8)
+
+// A device that lists its accesses. It answers a read with how many came before, so that a stale
+// or repeated answer shows.
+pub data Recorder { log: List<Access> = [] }
+
+pub Recorder is Device {
+  fn read(edit self, register: u8) -> u8 {
+    answer = u8(@log.size % 256)
+    @log.push(:read(register))
+    answer
+  }
+
+  fn write(edit self, register: u8, value: u8) { @log.push(:write(register, value)) }
+}
+
+pub type RecordingBus = Bus<Recorder, Recorder>
+
+pub fn recording_bus(cartridge: [u8]) -> RecordingBus {
+  Bus.new(cartridge, Recorder {}, Recorder {})
+}
 
 // Makes a cartridge in which no byte is FF, and pages that are near each other all differ.
 pub fn made_up_cartridge(size: Size) -> List<u8> { List.filled_by(size, at => u8(at % 251)) }
 
-pub fn select_bank(edit bus: Bus, bank: Int) {
+pub fn select_bank(edit bus: RecordingBus, bank: Int) {
   bus.write(0x7000, u8(bank % 256))
   bus.write(0x7001, u8(bank / 256))
 }

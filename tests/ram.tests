@@ -1,12 +1,12 @@
-import phrasebus { Bus }
+import ./helpers { recording_bus }
 
 test "RAM starts as zeros" {
-  var bus = Bus.new([])
+  var bus = recording_bus([])
   for address in 0..0x6000 { expect bus.read(u16(address)) == 0 }
 }
 
 test "a byte written through any mirror reads back through every mirror" {
-  var bus = Bus.new([])
+  var bus = recording_bus([])
   for address in 0..0x6000 {
     // This is never 0, and differs from what the other mirrors wrote to the same cell.
     value = u8(address % 251 + 1)
@@ -19,7 +19,7 @@ test "a byte written through any mirror reads back through every mirror" {
 
 test "a write changes no other byte of RAM" {
   written = each(0x0000, 0x0fff, 0x1000, 0x1fff, 0x2000, 0x5fff)
-  var bus = Bus.new([])
+  var bus = recording_bus([])
   bus.write(u16(written), 7)
   for address in 0..0x2000 {
     expect bus.read(u16(address)) == if address == written % 0x2000 { 7 } else { 0 }
@@ -27,9 +27,9 @@ test "a write changes no other byte of RAM" {
 }
 
 test "unmapped addresses read as FF, and ignore writes" {
-  var bus = Bus.new([])
+  var bus = recording_bus([])
   for address in 0x6000..0x8000 {
-    if address is 0x7000..=0x7001 { continue }
+    if address is 0x7000..=0x7001 | 0x7100..=0x72ff { continue }
     bus.write(u16(address), 7)
     expect bus.read(u16(address)) == 0xff
   }
