@@ -1,0 +1,62 @@
+// A simulated keypad, which keeps key presses until the emulated program reads them.
+
+pub module
+
+import ./phrasebus { Device, open_bus }
+
+// How many presses can wait at once.
+pub const capacity = 16
+
+// A read gives the number of keys that are waiting. Any write discards them.
+pub const count_register: u8 = 0
+
+// A read takes the oldest key, or gives `no_key` if none is waiting.
+pub const key_register: u8 = 1
+
+pub const no_key: u8 = 0
+
+// A key's code. The emulator chooses which key has which.
+pub type KeyCode = u8 where it != no_key
+
+type Slot = Int where 0 <= it < capacity
+type Count = Int where 0 <= it <= capacity
+
+// The waiting keys are in a ring, so that nothing is allocated or moved.
+pub type Keypad { ring: [u8; capacity], oldest: Slot, pub readonly waiting: Count }
+
+pub data Full {}
+
+Full is Shown {
+  fn text(self) -> Text { "the keypad already has {capacity} keys waiting" }
+}
+
+pub fn Keypad.new() -> Keypad { Keypad { ring: [no_key; capacity], oldest: 0, waiting: 0 } }
+
+// Adds a key after those that are waiting. If there's no room, it fails and changes nothing.
+pub fn Keypad.press(edit self, key: KeyCode) fails Full {
+  if @waiting == capacity { fail Full {} }
+  @ring[(@oldest + @waiting) % capacity] = key
+  @waiting += 1
+}
+
+fn Keypad.take_key(edit self) -> u8 {
+  if @waiting == 0 { return no_key }
+  key = @ring[@oldest]
+  @oldest = (@oldest + 1) % capacity
+  @waiting -= 1
+  key
+}
+
+pub Keypad is Device {
+  fn read(edit self, register: u8) -> u8 {
+    match register {
+      keypad.count_register => u8(@waiting)
+      keypad.key_register => @take_key()
+      else => open_bus
+    }
+  }
+
+  fn write(edit self, register: u8, _value: u8) {
+    if register == count_register { @waiting = 0 }
+  }
+}
