@@ -1,0 +1,64 @@
+// A simulated character display, with one byte for each cell.
+
+pub module
+
+import ./phrasebus { Device, open_bus }
+
+pub const rows = 2
+pub const columns = 32
+pub const cell_count = rows * columns
+
+// Holds the cursor, which counts cells row by row. A write of a cell that doesn't exist is ignored.
+pub const cursor_register: u8 = 0
+
+// Reads or writes the cell at the cursor, and then moves the cursor on, from the last to the first.
+pub const cell_register: u8 = 1
+
+// Any write blanks the display, and moves the cursor to the first cell.
+pub const clear_register: u8 = 2
+
+pub type Row = Int where 0 <= it < rows
+pub type Cursor = Int where 0 <= it < cell_count
+
+pub type Display { pub readonly cells: [u8; cell_count], pub readonly cursor: Cursor }
+
+pub fn Display.new() -> Display { Display { cells: [' '; cell_count], cursor: 0 } }
+
+// Returns a row as text, reading its bytes as Latin-1. Control codes appear as "�", so that a
+// cartridge can't send commands to a terminal. For another character set, read `cells`.
+pub fn Display.line(self, row: Row) -> Text {
+  var text = ""
+  for cell in @cells[row * columns..(row + 1) * columns] {
+    text.push_char(if Char(cell).is_unsafe_to_print() { '�' } else { Char(cell) })
+  }
+
+  text
+}
+
+// Moves the cursor on, and returns where it was.
+fn Display.advance(edit self) -> Cursor { replace(edit @cursor, (@cursor + 1) % cell_count) }
+
+pub Display is Device {
+  fn read(edit self, register: u8) -> u8 {
+    match register {
+      display.cursor_register => u8(@cursor)
+      display.cell_register => {
+        at = @advance()
+        @cells[at]
+      }
+      else => open_bus
+    }
+  }
+
+  fn write(edit self, register: u8, value: u8) {
+    match register {
+      display.cursor_register => if value < cell_count { @cursor = value }
+      display.cell_register => {
+        at = @advance()
+        @cells[at] = value
+      }
+      display.clear_register => self = Display.new()
+      else => {}
+    }
+  }
+}
