@@ -1,0 +1,83 @@
+// Compares the bus with a plain version, which has no page table and calls none of its code.
+import ./helpers { Recorder, made_up_cartridge, recording_bus }
+
+type PlainBus {
+  cartridge: List<u8>,
+  ram: Map<Int, u8> = Map(),
+  bank: Int = 0,
+  keypad: Recorder = Recorder {},
+  display: Recorder = Recorder {},
+}
+
+fn PlainBus.read(edit self, address: Int) -> u8 {
+  match address {
+    0x0000..=0x5fff => @ram.get(address % 0x2000) else 0
+    0x7000 => u8(@bank % 256)
+    0x7001 => u8(@bank / 256)
+    0x7100..=0x71ff => @keypad.read(u8(address - 0x7100))
+    0x7200..=0x72ff => @display.read(u8(address - 0x7200))
+    0x8000..=0xbfff => @cartridge.get(@bank * 0x4000 + address - 0x8000) else 0xff
+    0xc000..=0xffff => @cartridge.get(address - 0xc000) else 0xff
+    else => 0xff
+  }
+}
+
+fn PlainBus.write(edit self, address: Int, value: u8) {
+  match address {
+    0x0000..=0x5fff => @ram[address % 0x2000] = value
+    0x7000 => @bank = @bank / 256 * 256 + value
+    0x7001 => @bank = Int(value) * 256 + @bank % 256
+    0x7100..=0x71ff => @keypad.write(u8(address - 0x7100), value)
+    0x7200..=0x72ff => @display.write(u8(address - 0x7200), value)
+    else => {}
+  }
+}
+
+type Page = Int where 0 <= it < 16
+type Nudge = Int where -2 <= it <= 1
+type RegisterBlock = Int where 0 <= it < 4
+
+// Most addresses are next to a boundary, so that steps often meet at the same one.
+type Place = anywhere(u16) | near_page(Page, Nudge) | near_registers(RegisterBlock, Nudge)
+
+fn Place.address(self) -> u16 {
+  match self {
+    :anywhere(address) => address
+    :near_page(page, nudge) => u16.wrap(page * 0x1000 + nudge)
+    :near_registers(block, nudge) => u16(0x7000 + block * 0x100 + nudge)
+  }
+}
+
+type NearbyBank = u8 where it <= 4
+type Step = read(Place) | write(Place, u8) | switch(NearbyBank)
+
+const longest_cartridge: List<u8> = made_up_cartridge(0xffff)
+
+test "the bus agrees with a plain version" (size: u16, is_shortened: Bool, steps: List<Step>) {
+  // Generated numbers lean toward small ones, so count from either end.
+  cartridge = longest_cartridge[..if is_shortened { 0xffff - size } else { size }]
+  var bus = recording_bus(cartridge), plain = PlainBus { cartridge }
+  for step in steps {
+    match step {
+      :read(place) => expect bus.read(place.address()) == plain.read(place.address())
+      :write(place, value) => {
+        bus.write(place.address(), value)
+        plain.write(place.address(), value)
+      }
+      :switch(bank) => {
+        bus.write(0x7000, bank)
+        plain.write(0x7000, bank)
+      }
+    }
+
+    // Comparing after each step also checks the order of accesses to different devices.
+    expect bus.keypad.log == plain.keypad.log and bus.display.log == plain.display.log
+    expect bus.bank == plain.bank
+  }
+
+  for page in 0..16 {
+    for address in [page * 0x1000, page * 0x1000 + 0xfff] {
+      expect bus.read(u16(address)) == plain.read(address)
+    }
+  }
+}
