@@ -1,0 +1,40 @@
+// Reads every byte of the largest cartridge through the bus, and checks that one more is refused.
+import phrasebus { Bus }
+import phrasebus/display { Display }
+import phrasebus/keypad { Keypad }
+
+const gibibyte = 1 << 30
+
+// Every four bytes hold their own position, so no two pages are alike.
+fn made_up_cartridge(size: Size) -> List<u8> {
+  var cartridge = List.filled(size, u8(0))
+  for at in 0..size - 3 by 4 { cartridge.store_le32(at, u32(at)) }
+  cartridge
+}
+
+fn is_refused(cartridge: [u8]) -> Bool {
+  _ = Bus.new(cartridge, Keypad.new(), Display.new()) catch e { return e.size == cartridge.size }
+  false
+}
+
+fn main() -> u8 {
+  bytes = made_up_cartridge(gibibyte + 1)
+  if not is_refused(bytes) {
+    Log.line("a cartridge of more than 1 GiB wasn't refused")
+    return 1
+  }
+
+  var bus = Bus.new(bytes[..gibibyte], Keypad.new(), Display.new())
+  for bank in 0..0x1_0000 {
+    bus.write(0x7000, u8(bank % 256))
+    bus.write(0x7001, u8(bank / 256))
+    for offset in 0..0x4000 {
+      if bus.read(u16(0x8000 + offset)) != bytes[bank * 0x4000 + offset] {
+        Log.line("byte {offset} of bank {bank} is wrong")
+        return 1
+      }
+    }
+  }
+
+  0
+}
