@@ -12,6 +12,8 @@
 
 pub module
 
+must not panic
+
 import hint
 
 pub const ram_size = 0x2000
@@ -67,6 +69,9 @@ pub type Bus<Keys: Device, Screen: Device> {
   pub keypad: Keys,
   pub display: Screen,
 }
+  claim @memory.size >= rom_start and @memory.size % page_size == 0
+  claim every at in blank_start..rom_start { @memory[at] == 0xff }
+  claim every index in 0..page_count { follows_map(@pages[index], index, @bank, @memory.size) }
 
 // The cartridge has bytes that no bank number could reach.
 pub data CartridgeTooLarge { size: Size }
@@ -81,6 +86,12 @@ CartridgeTooLarge is Shown {
 // own copy of the cartridge, which needn't be a whole number of banks.
 pub fn Bus.new(cartridge: [u8], take keypad: Keys, take display: Screen) -> Bus<Keys, Screen>
     fails CartridgeTooLarge {
+  claim fails == (cartridge.size > 1 << 30)
+  claim if succeeds { result.bank == 0 and result.ram().all(byte => byte == 0) }
+  claim if succeeds {
+    every at in 0..1 << 30 { result.rom_byte(at) == (cartridge.get(at) else 0xff) }
+  }
+
   if cartridge.size > max_cartridge_size { fail CartridgeTooLarge { size: cartridge.size } }
 
   memory = lay_out_memory(cartridge)
@@ -98,6 +109,18 @@ pub fn Bus.new(cartridge: [u8], take keypad: Keys, take display: Screen) -> Bus<
 // Reads a byte as the processor would. Unmapped addresses, and whatever a window shows beyond the
 // cartridge's end, give `open_bus`.
 pub fn Bus.read(edit self, address: u16) -> u8 {
+  claim match address {
+    0x0000..=0x5fff => result == @ram()[address % 0x2000]
+    0x7000 => result == @bank % 256
+    0x7001 => result == @bank / 256
+    0x7100..=0x72ff => true  // A device gives the answer.
+    0x8000..=0xbfff => result == @rom_byte(@bank * 0x4000 + address - 0x8000)
+    0xc000..=0xffff => result == @rom_byte(address - 0xc000)
+    else => result == 0xff
+  }
+
+  claim @ram() == (old self).ram() and @rom() == (old self).rom() and @bank == old @bank
+
   page = @pages[address / page_size]
   if page.kind == :registers { return @read_register(address) }
   @memory[page.locate(address)]
@@ -105,6 +128,15 @@ pub fn Bus.read(edit self, address: u16) -> u8 {
 
 // Writes a byte as the processor would. A write to ROM or to an unmapped address does nothing.
 pub fn Bus.write(edit self, address: u16, value: u8) {
+  claim @rom() == (old self).rom()
+  claim every at in 0..0x2000 {
+    @ram()[at]
+      == if address < 0x6000 and at == address % 0x2000 { value } else { (old self).ram()[at] }
+  }
+
+  claim @bank % 256 == if address == 0x7000 { value } else { old @bank % 256 }
+  claim @bank / 256 == if address == 0x7001 { value } else { old @bank / 256 }
+
   page = @pages[address / page_size]
   match page.kind {
     :writable => @memory[page.locate(address)] = value
@@ -144,6 +176,8 @@ fn Bus.select_bank(edit self, bank: u16) {
 
 // Points a window's pages at a bank. Those that fall beyond the cartridge's end are left unmapped.
 fn point_window(edit pages: [Page; page_count], window: u16, bank: u16, memory_size: Size) {
+  require window == switchable_window or window == fixed_window
+
   for index in 0..bank_size / page_size {
     start = rom_start + Int(bank) * bank_size + index * page_size
     pages[window / page_size + index] = if start < memory_size {
@@ -168,3 +202,28 @@ fn lay_out_memory(cartridge: [u8]) -> List<u8> {
 
 // Returns where in the bus's memory an address in this page is kept.
 fn Page.locate(self, address: u16) -> Int { Int(@start) + address % page_size }
+
+// The claims above are written in terms of these definitions, which are never compiled.
+
+pub spec fn Bus.ram(self) -> [u8] { @memory[..ram_size] }
+
+pub spec fn Bus.rom(self) -> [u8] { @memory[rom_start..] }
+
+// The cartridge's byte at a position, or FF beyond its end.
+pub spec fn Bus.rom_byte(self, at: Int) -> u8 { @rom().get(at) else 0xff }
+
+// Whether an entry of the page table leads where the memory map says that it should.
+spec fn follows_map(page: Page, index: Int, bank: Int, memory_size: Int) -> Bool {
+  match index {
+    0..=5 => page.kind == :writable and page.start == index % 2 * page_size
+    6 => page == unmapped_page
+    7 => page.kind == :registers
+    8..=11 => shows_rom(page, bank * bank_size + (index - 8) * page_size, memory_size)
+    else => shows_rom(page, (index - 12) * page_size, memory_size)
+  }
+}
+
+spec fn shows_rom(page: Page, at: Int, memory_size: Int) -> Bool {
+  start = rom_start + at
+  page.kind == :read_only and page.start == if start < memory_size { start } else { blank_start }
+}
