@@ -12,3 +12,9 @@
 5. An access takes constant time and allocates nothing, even if it switches banks. A hundred
    million of them take seconds.
 6. No address, value or bank number that an emulated program comes up with can crash my emulator.
+
+## Other rules
+- An empty cartridge is accepted, and stands for an empty slot: both windows read as FF.
+- The display's cursor moves from the end of the first row to the second, and from the last cell
+  back to the first.
+- `line` shows control codes as "�", so that a cartridge can't send commands to a terminal.

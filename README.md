@@ -1,2 +1,68 @@
 # phrasebus
-The memory bus of an imaginary electronic phrasebook, as a Stet package for emulators. The memory map is at the top of phrasebus.stet.
+The memory bus of an imaginary electronic phrasebook, as a Stet package for emulators. It routes sixteen-bit addresses to mirrored RAM, a bank-switched cartridge of up to 1 GiB, and a simulated keypad and display. You supply the processor.
+
+Add it with `stet add DIR local/phrasebus`, where DIR is this folder.
+
+```stet
+import local/phrasebus { Bus }
+import local/phrasebus/display { Display }
+import local/phrasebus/keypad { Keypad }
+
+fn main() {
+  var cartridge = List.filled(1 << 20, u8(0))
+  cartridge[63 * phrasebus.bank_size] = 'H'
+  var bus = Bus.new(cartridge, Keypad.new(), Display.new())
+  bus.keypad.press('i')
+
+  bus.write(0x7000, 63)                // Select bank 63,
+  bus.write(0x7201, bus.read(0x8000))  // and display its first byte.
+  bus.write(0x0010, bus.read(0x7101))  // Save a key in RAM,
+  bus.write(0x7201, bus.read(0x4010))  // and display it from a mirror.
+  Console.print(bus.display.line(0))   // This prints "Hi".
+}
+```
+
+demo/main.stet is a small phrasebook in three languages to start from. Build it with `stet build demo/main.stet -o tmp/demo`, and run `tmp/demo`.
+
+## The memory map
+| Addresses | A read | A write |
+|-|-|-|
+| 0000–5FFF | 8 KiB of RAM, three times over | Stores the byte |
+| 7000, 7001 | The bank number's low and high byte | Sets that byte, and repoints the window at once |
+| 7100 | How many keys are waiting | Discards them |
+| 7101 | Takes the oldest key, or gives 0 if there's none | Ignored |
+| 7200 | The display's cursor, from 0 to 63 | Moves it, unless the value is over 63 |
+| 7201 | The cell at the cursor, which then moves on | Sets that cell, and the cursor moves on |
+| 7202 | FF | Blanks the display, and moves the cursor to 0 |
+| 8000–BFFF | The selected 16 KiB bank of the cartridge | Ignored |
+| C000–FFFF | Bank 0 | Ignored |
+| Any other | FF | Ignored |
+
+- At power-on, RAM is all zeros and bank 0 is selected.
+- A bank number that's out of range doesn't wrap around. Whatever lies beyond the cartridge's end reads as FF, so a cartridge can have any size up to 1 GiB. `Bus.new` fails for a larger one.
+- The keypad keeps 16 keys, whose codes are 1 to 255. `press` fails if it's full.
+- The display has two rows of 32 cells. `line(row)` reads one as Latin-1, and `cells` has the bytes.
+- To use a keypad or a display of your own, give `Bus.new` any type that is a `phrasebus.Device`. The keypad gets all accesses to 7100–71FF, and the display those to 7200–72FF.
+
+## Speed
+An address's top four bits index a table of sixteen pages, and switching banks rewrites four of its entries. `Bus.new` copies the cartridge once. test/hundred_million.stet times a hundred million accesses over a 4 MiB cartridge. On one core, they took about:
+
+| Accesses | Time |
+|-|-|
+| Reads at random addresses | 0.2 s |
+| Code, data and a few registers | 0.5 s |
+| A bank switch before each read | 0.9 s |
+
+## What's proved
+- A byte that's written to RAM reads back through every mirror, and no other byte of RAM changes.
+- After any writes at all, selecting a cartridge byte's bank and reading the window gives that byte as it was supplied. No access changes ROM, and only a write to 7000 or 7001 changes the bank.
+- The fixed window shows bank 0. Unmapped addresses, and those beyond the cartridge's end, read as FF.
+- A cartridge is refused exactly when it's over 1 GiB.
+- An access to a device's addresses reaches that device exactly once before it returns, with the right register and value, and a read gives the device's answer. No other access reaches a device. This is proved with devices that log their calls.
+- With the supplied keypad and display, an access never panics or allocates, and takes a bounded number of steps whatever the cartridge's size.
+
+## What's only tested
+- What the keypad's and the display's registers do, and `press` and `line`.
+- The times above.
+
+Tests also compare the bus with a plain version on generated accesses, and read every byte of a 1 GiB cartridge.
