@@ -14,8 +14,6 @@ pub module
 
 must not panic
 
-import hint
-
 pub const ram_size = 0x2000
 pub const bank_size = 0x4000
 
@@ -146,8 +144,6 @@ pub fn Bus.write(edit self, address: u16, value: u8) {
 }
 
 fn Bus.read_register(edit self, address: u16) -> u8 {
-  hint.no_inline()  // This keeps `read` small enough to be inlined in a processor's loop.
-
   match address {
     phrasebus.bank_low => u8(@bank & 0xff)
     phrasebus.bank_high => u8(@bank >> 8)
@@ -158,8 +154,6 @@ fn Bus.read_register(edit self, address: u16) -> u8 {
 }
 
 fn Bus.write_register(edit self, address: u16, value: u8) {
-  hint.no_inline()  // This does the same for `write`.
-
   match address {
     phrasebus.bank_low => @select_bank((@bank & 0xff00) | value)
     phrasebus.bank_high => @select_bank((u16(value) << 8) | (@bank & 0xff))
