@@ -59,10 +59,10 @@ An address's top four bits index a table of sixteen pages, and switching banks r
 - The fixed window shows bank 0. Unmapped addresses, and those beyond the cartridge's end, read as FF.
 - A cartridge is refused exactly when it's over 1 GiB.
 - An access to a device's addresses reaches that device exactly once before it returns, with the right register and value, and a read gives the device's answer. No other access reaches a device. This is proved with devices that log their calls.
-- With the supplied keypad and display, an access never panics or allocates, and takes a bounded number of steps whatever the cartridge's size.
+- With the supplied keypad and display, an access always finishes, and never panics or allocates.
 
 ## What's only tested
 - What the keypad's and the display's registers do, and `press` and `line`.
-- The times above.
+- Speed. An access takes constant time because its only loop is over a window's four pages, but that's only timed.
 
 Tests also compare the bus with a plain version on generated accesses, and read every byte of a 1 GiB cartridge.

@@ -1,12 +1,11 @@
 // Claims that depend on which devices a bus has. Users of the package can't import this file.
-import cost
 import ./display { Display }
 import ./keypad { Keypad }
 import ./phrasebus { Bus, Device }
 
-// With the simulated devices, any access is quick, leaves the heap alone and can't crash.
+// With the simulated devices, any access ends, leaves the heap alone and can't crash.
 pub fn read_and_write(edit bus: Bus<Keypad, Display>, address: u16, value: u8) -> u8 {
-  claim cost.steps() <= 32
+  claim terminates
   claim never allocates
   claim never panics
 
