@@ -67,7 +67,7 @@ pub fn scribble_then_fetch(cartridge: [u8], writes: [Write], at: Size) -> u8 {
 
   var bus = Bus.new(cartridge, Keypad.new(), Display.new())
   for write in writes {
-    invariant bus.rom_byte(at) == cartridge[at]
+    invariant bus.rom_byte(at) == cartridge[at]  // No write changes ROM.
 
     bus.write(write.address, write.value)
   }
