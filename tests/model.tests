@@ -1,5 +1,6 @@
 // Compares the bus with a plain version, which has no page table and calls none of its code.
-import ./helpers { Recorder, made_up_cartridge, recording_bus }
+import /bench/processor { Machine, Processor, bank_count }
+import ./helpers { Recorder, RecordingBus, made_up_cartridge, recording_bus }
 
 type PlainBus {
   cartridge: List<u8>,
@@ -80,4 +81,32 @@ test "the bus agrees with a plain version" (size: u16, is_shortened: Bool, steps
       expect bus.read(u16(address)) == plain.read(address)
     }
   }
+}
+
+// Makes each access on both versions, and counts the reads on which they differ.
+type SideBySide { bus: RecordingBus, plain: PlainBus, differences: Int = 0 }
+
+SideBySide is Machine {
+  fn read(edit self, address: u16) -> u8 {
+    byte = @bus.read(address)
+    if byte != @plain.read(address) { @differences += 1 }
+    byte
+  }
+
+  fn write(edit self, address: u16, value: u8) {
+    @bus.write(address, value)
+    @plain.write(address, value)
+  }
+
+  fn press(edit self, _key: u8) {}
+}
+
+test "the bus agrees with a plain version through the benchmark's session" {
+  cartridge = made_up_cartridge(bank_count * 0x4000)
+  var both = SideBySide { bus: recording_bus(cartridge), plain: PlainBus { cartridge } }
+  var processor = Processor.new(1)
+  processor.run(edit both, 1_000_000)
+  expect both.differences == 0
+  expect both.bus.keypad.log == both.plain.keypad.log
+  expect both.bus.display.log == both.plain.display.log
 }
