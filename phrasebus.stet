@@ -33,24 +33,29 @@ pub const open_bus: u8 = 0xff
 
 // The first address after RAM's last mirror.
 const mirrors_end = 0x6000
-const registers_start = 0x7000
 
-// An address's top four bits choose a page, and the rest are an offset into it.
-const page_size = 0x1000
-const page_count = 16
+// An address's top three bits choose a page.
+const page_size = 0x2000
+const page_count = 8
 
-// RAM, a blank page for unmapped addresses and the cartridge lie in one list, in that order. So a
-// read never has to ask which of them it's for, which is a branch that's hard to predict.
-const blank_start = ram_size
-const rom_start = blank_start + page_size
+// RAM and the cartridge lie in one list, in that order. So a read never has to ask which of them
+// it's for, which is a branch that's hard to predict.
+const rom_start = ram_size
 
-type PageKind = writable | read_only | registers
+// An entry of the page table, which is added to an address to find its place in that list. If the
+// list has no such place, the address is a register's or is unmapped, so one test covers both.
+type Displacement = Int where -0x1_0000 <= it <= max_cartridge_size
 
-// `start` is where the page's bytes begin in the bus's memory. This is a record, and not a variant
-// whose cases hold the start, since matching on those cases would bring that branch back.
-type Page { kind: PageKind, start: u32 }
-
-const unmapped_page = Page { kind: :read_only, start: blank_start }
+const power_on_pages: [Displacement; page_count] = [
+  0,
+  -ram_size,
+  -2 * ram_size,
+  -0x1_0000,  // The registers' page leads to before the list's start.
+  bank_displacement(switchable_window, 0),
+  bank_displacement(switchable_window, 0),
+  bank_displacement(fixed_window, 0),
+  bank_displacement(fixed_window, 0),
+]
 
 // Something with registers, which are numbered by an address's low byte. The bus makes one call
 // for each access, before that access returns, so a read may have effects, such as taking a key.
@@ -60,16 +65,14 @@ pub trait Device: Owned {
 }
 
 pub type Bus<Keys: Device, Screen: Device> {
-  pages: [Page; page_count],
+  pages: [Displacement; page_count],
   memory: List<u8>,
   // The bank that the switchable window shows.
   pub readonly bank: u16,
   pub keypad: Keys,
   pub display: Screen,
-}
-  claim @memory.size >= rom_start and @memory.size % page_size == 0
-  claim every at in blank_start..rom_start { @memory[at] == 0xff }
-  claim every index in 0..page_count { follows_map(@pages[index], index, @bank, @memory.size) }
+} where memory.size >= rom_start
+  claim every index in 0..page_count { follows_map(@pages[index], index, @bank) }
 
 // The cartridge has bytes that no bank number could reach.
 pub data CartridgeTooLarge { size: Size }
@@ -84,30 +87,25 @@ CartridgeTooLarge is Shown {
 // own copy of the cartridge, which needn't be a whole number of banks.
 pub fn Bus.new(cartridge: [u8], take keypad: Keys, take display: Screen) -> Bus<Keys, Screen>
     fails CartridgeTooLarge {
-  claim fails == (cartridge.size > 1 << 30)
-  claim if succeeds { result.bank == 0 and result.ram().all(byte => byte == 0) }
-  claim if succeeds {
+  tested claim fails == (cartridge.size > 1 << 30)
+  tested claim if succeeds { result.bank == 0 and result.ram().all(byte => byte == 0) }
+  tested claim if succeeds {
     every at in 0..1 << 30 { result.rom_byte(at) == (cartridge.get(at) else 0xff) }
   }
 
   if cartridge.size > max_cartridge_size { fail CartridgeTooLarge { size: cartridge.size } }
 
-  memory = lay_out_memory(cartridge)
-  var pages = [unmapped_page; page_count]
-  for address in 0..mirrors_end by page_size {
-    pages[address / page_size] = Page { kind: :writable, start: u32(address % ram_size) }
-  }
-
-  pages[registers_start / page_size].kind = :registers
-  point_window(edit pages, switchable_window, 0, memory.size)
-  point_window(edit pages, fixed_window, 0, memory.size)
-  Bus { pages, memory, bank: 0, keypad, display }
+  var memory = List<u8>()
+  memory.reserve_exact(rom_start + cartridge.size)
+  memory.grow_to(ram_size, 0)
+  memory.extend(cartridge)
+  Bus { pages: power_on_pages, memory, bank: 0, keypad, display }
 }
 
 // Reads a byte as the processor would. Unmapped addresses, and whatever a window shows beyond the
 // cartridge's end, give `open_bus`.
 pub fn Bus.read(edit self, address: u16) -> u8 {
-  claim match address {
+  tested claim match address {
     0x0000..=0x5fff => result == @ram()[address % 0x2000]
     0x7000 => result == @bank % 256
     0x7001 => result == @bank / 256
@@ -117,31 +115,32 @@ pub fn Bus.read(edit self, address: u16) -> u8 {
     else => result == 0xff
   }
 
-  claim @ram() == (old self).ram() and @rom() == (old self).rom() and @bank == old @bank
+  tested claim @ram() == (old self).ram() and @rom() == (old self).rom() and @bank == old @bank
 
-  page = @pages[address / page_size]
-  if page.kind == :registers { return @read_register(address) }
-  @memory[page.locate(address)]
+  @memory.get(@locate(address)) else @read_register(address)
 }
 
 // Writes a byte as the processor would. A write to ROM or to an unmapped address does nothing.
 pub fn Bus.write(edit self, address: u16, value: u8) {
-  claim @rom() == (old self).rom()
-  claim every at in 0..0x2000 {
+  tested claim @rom() == (old self).rom()
+  tested claim every at in 0..0x2000 {
     @ram()[at]
       == if address < 0x6000 and at == address % 0x2000 { value } else { (old self).ram()[at] }
   }
 
-  claim @bank % 256 == if address == 0x7000 { value } else { old @bank % 256 }
-  claim @bank / 256 == if address == 0x7001 { value } else { old @bank / 256 }
+  tested claim @bank % 256 == if address == 0x7000 { value } else { old @bank % 256 }
+  tested claim @bank / 256 == if address == 0x7001 { value } else { old @bank / 256 }
 
-  page = @pages[address / page_size]
-  match page.kind {
-    :writable => @memory[page.locate(address)] = value
-    :read_only => {}
-    :registers => @write_register(address, value)
+  if address < mirrors_end {
+    at = @locate(address)
+    @memory[at] = value
+  } else {
+    @write_register(address, value)
   }
 }
+
+// Returns an address's place in `memory`, which is out of range if it has none.
+fn Bus.locate(self, address: u16) -> Int { @pages[address / page_size] + address }
 
 fn Bus.read_register(edit self, address: u16) -> u8 {
   match address {
@@ -165,37 +164,14 @@ fn Bus.write_register(edit self, address: u16, value: u8) {
 
 fn Bus.select_bank(edit self, bank: u16) {
   @bank = bank
-  point_window(edit @pages, switchable_window, bank, @memory.size)
+  @pages[switchable_window / page_size] = bank_displacement(switchable_window, bank)
+  @pages[switchable_window / page_size + 1] = bank_displacement(switchable_window, bank)
 }
 
-// Points a window's pages at a bank. Those that fall beyond the cartridge's end are left unmapped.
-fn point_window(edit pages: [Page; page_count], window: u16, bank: u16, memory_size: Size) {
-  require window == switchable_window or window == fixed_window
-
-  for index in 0..bank_size / page_size {
-    start = rom_start + Int(bank) * bank_size + index * page_size
-    pages[window / page_size + index] = if start < memory_size {
-      Page { kind: :read_only, start: u32(start) }
-    } else {
-      unmapped_page
-    }
-  }
+// Returns the entry that makes both of a window's pages show a bank.
+fn bank_displacement(window: u16, bank: u16) -> Displacement {
+  rom_start + Int(bank) * bank_size - window
 }
-
-// Returns RAM, the blank page and the cartridge, whose last page is filled out with blanks.
-fn lay_out_memory(cartridge: [u8]) -> List<u8> {
-  size = rom_start + cartridge.size.round_up(page_size)
-  var memory = List<u8>()
-  memory.reserve(size)
-  memory.grow_to(blank_start, 0)
-  memory.grow_to(rom_start, open_bus)
-  memory.extend(cartridge)
-  memory.grow_to(size, open_bus)
-  memory
-}
-
-// Returns where in the bus's memory an address in this page is kept.
-fn Page.locate(self, address: u16) -> Int { Int(@start) + address % page_size }
 
 // The claims above are written in terms of these definitions, which are never compiled.
 
@@ -207,17 +183,12 @@ pub spec fn Bus.rom(self) -> [u8] { @memory[rom_start..] }
 pub spec fn Bus.rom_byte(self, at: Int) -> u8 { @rom().get(at) else 0xff }
 
 // Whether an entry of the page table leads where the memory map says that it should.
-spec fn follows_map(page: Page, index: Int, bank: Int, memory_size: Int) -> Bool {
+spec fn follows_map(entry: Int, index: Int, bank: Int) -> Bool {
+  start = entry + index * page_size
   match index {
-    0..=5 => page.kind == :writable and page.start == index % 2 * page_size
-    6 => page == unmapped_page
-    7 => page.kind == :registers
-    8..=11 => shows_rom(page, bank * bank_size + (index - 8) * page_size, memory_size)
-    else => shows_rom(page, (index - 12) * page_size, memory_size)
+    0..=2 => start == 0
+    3 => start + page_size <= 0
+    4..=5 => start == rom_start + bank * bank_size + (index - 4) * page_size
+    else => start == rom_start + (index - 6) * page_size
   }
-}
-
-spec fn shows_rom(page: Page, at: Int, memory_size: Int) -> Bool {
-  start = rom_start + at
-  page.kind == :read_only and page.start == if start < memory_size { start } else { blank_start }
 }
