@@ -104,7 +104,7 @@ pub fn Bus.new(cartridge: [u8], take keypad: Keys, take display: Screen) -> Bus<
 
 // Reads a byte as the processor would. Unmapped addresses, and whatever a window shows beyond the
 // cartridge's end, give `open_bus`.
-pub fn Bus.read(edit self, address: u16) -> u8 {
+pub inline fn Bus.read(edit self, address: u16) -> u8 {
   tested claim match address {
     0x0000..=0x5fff => result == @ram()[address % 0x2000]
     0x7000 => result == @bank % 256
@@ -121,7 +121,7 @@ pub fn Bus.read(edit self, address: u16) -> u8 {
 }
 
 // Writes a byte as the processor would. A write to ROM or to an unmapped address does nothing.
-pub fn Bus.write(edit self, address: u16, value: u8) {
+pub inline fn Bus.write(edit self, address: u16, value: u8) {
   tested claim @rom() == (old self).rom()
   tested claim every at in 0..0x2000 {
     @ram()[at]
@@ -142,6 +142,8 @@ pub fn Bus.write(edit self, address: u16, value: u8) {
 // Returns an address's place in `memory`, which is out of range if it has none.
 fn Bus.locate(self, address: u16) -> Int { @pages[address / page_size] + address }
 
+// This and `write_register` are apart from `read` and `write`, so that a processor with hundreds of
+// calls only gets the few instructions for memory inlined at each.
 fn Bus.read_register(edit self, address: u16) -> u8 {
   match address {
     phrasebus.bank_low => u8(@bank & 0xff)
