@@ -49,6 +49,9 @@ fn Keypad.take_key(edit self) -> u8 {
 
 pub Keypad is Device {
   fn read(edit self, register: u8) -> u8 {
+    // Nearly every poll finds no key, and then the count is 0, just as `no_key` is.
+    if @waiting == 0 and register <= key_register { return 0 }
+
     match register {
       keypad.count_register => u8(@waiting)
       keypad.key_register => @take_key()
