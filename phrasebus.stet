@@ -43,7 +43,8 @@ const page_count = 8
 const rom_start = ram_size
 
 // An entry of the page table, which is added to an address to find its place in that list. If the
-// list has no such place, the address is a register's or is unmapped, so one test covers both.
+// list has no such place, the address is a register's or some other rare one, so one test covers
+// all.
 type Displacement = Int where -0x1_0000 <= it <= max_cartridge_size
 
 const power_on_pages: [Displacement; page_count] = [
@@ -57,6 +58,9 @@ const power_on_pages: [Displacement; page_count] = [
   bank_displacement(fixed_window, 0),
 ]
 
+// `Bus.from_list` copies a smaller cartridge than this, since its tail would be too much of it.
+const min_reused_size = 16 * bank_size
+
 // Something with registers, which are numbered by an address's low byte. The bus makes one call
 // for each access, before that access returns, so a read may have effects, such as taking a key.
 pub trait Device: Owned {
@@ -67,6 +71,8 @@ pub trait Device: Owned {
 pub type Bus<Keys: Device, Screen: Device> {
   pages: [Displacement; page_count],
   memory: List<u8>,
+  // The end of the cartridge, if `memory` has no room for it. It's slower to read.
+  tail: List<u8>,
   // The bank that the switchable window shows.
   pub readonly bank: u16,
   pub keypad: Keys,
@@ -84,7 +90,8 @@ CartridgeTooLarge is Shown {
 }
 
 // Makes a bus as it is at power-on, with RAM full of zeros and bank 0 in both windows. It keeps its
-// own copy of the cartridge, which needn't be a whole number of banks.
+// own copy of the cartridge, which needn't be a whole number of banks. To do without the copy, see
+// `from_list`.
 pub fn Bus.new(cartridge: [u8], take keypad: Keys, take display: Screen) -> Bus<Keys, Screen>
     fails CartridgeTooLarge {
   tested claim fails == (cartridge.size > 1 << 30)
@@ -99,7 +106,34 @@ pub fn Bus.new(cartridge: [u8], take keypad: Keys, take display: Screen) -> Bus<
   memory.reserve_exact(rom_start + cartridge.size)
   memory.grow_to(ram_size, 0)
   memory.extend(cartridge)
-  Bus { pages: power_on_pages, memory, bank: 0, keypad, display }
+  Bus { pages: power_on_pages, memory, tail: [], bank: 0, keypad, display }
+}
+
+// Makes the same bus as `new`, but keeps the cartridge in the list that it came in. That halves the
+// memory, as long as the caller doesn't use the list again.
+pub fn Bus.from_list(
+  take cartridge: List<u8>,
+  take keypad: Keys,
+  take display: Screen,
+) -> Bus<Keys, Screen> fails CartridgeTooLarge {
+  tested claim fails == (old cartridge.size > 1 << 30)
+  tested claim if succeeds { result.bank == 0 and result.ram().all(byte => byte == 0) }
+  tested claim if succeeds {
+    every at in 0..1 << 30 { result.rom_byte(at) == ((old cartridge).get(at) else 0xff) }
+  }
+
+  if not (min_reused_size <= cartridge.size <= max_cartridge_size) {
+    return Bus.new(cartridge, keypad, display)
+  }
+
+  // Move the cartridge up to make room for RAM, and save what falls off the end. Growing the list
+  // would be simpler, but then it may be copied or lose its huge pages, which slows every read.
+  var memory = take cartridge
+  moved = memory.size - rom_start
+  tail = copy memory[moved..]
+  memory.copy_items(0, rom_start, moved)
+  memory[..ram_size].fill(0)
+  Bus { pages: power_on_pages, memory, tail, bank: 0, keypad, display }
 }
 
 // Reads a byte as the processor would. Unmapped addresses, and whatever a window shows beyond the
@@ -117,7 +151,7 @@ pub inline fn Bus.read(edit self, address: u16) -> u8 {
 
   tested claim @ram() == (old self).ram() and @rom() == (old self).rom() and @bank == old @bank
 
-  @memory.get(@locate(address)) else @read_register(address)
+  @memory.get(@locate(address)) else @read_elsewhere(address)
 }
 
 // Writes a byte as the processor would. A write to ROM or to an unmapped address does nothing.
@@ -144,13 +178,13 @@ fn Bus.locate(self, address: u16) -> Int { @pages[address / page_size] + address
 
 // This and `write_register` are apart from `read` and `write`, so that a processor with hundreds of
 // calls only gets the few instructions for memory inlined at each.
-fn Bus.read_register(edit self, address: u16) -> u8 {
+fn Bus.read_elsewhere(edit self, address: u16) -> u8 {
   match address {
     phrasebus.bank_low => u8(@bank & 0xff)
     phrasebus.bank_high => u8(@bank >> 8)
     _ if (address & 0xff00) == keypad_base => @keypad.read(u8(address & 0xff))
     _ if (address & 0xff00) == display_base => @display.read(u8(address & 0xff))
-    else => open_bus
+    else => @tail.get(@locate(address) - @memory.size) else open_bus
   }
 }
 
@@ -179,7 +213,7 @@ fn bank_displacement(window: u16, bank: u16) -> Displacement {
 
 pub spec fn Bus.ram(self) -> [u8] { @memory[..ram_size] }
 
-pub spec fn Bus.rom(self) -> [u8] { @memory[rom_start..] }
+pub spec fn Bus.rom(self) -> [u8] { @memory[rom_start..] + @tail }
 
 // The cartridge's byte at a position, or FF beyond its end.
 pub spec fn Bus.rom_byte(self, at: Int) -> u8 { @rom().get(at) else 0xff }

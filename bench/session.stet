@@ -82,7 +82,10 @@ fn main() -> u8 {
   millions = args[1].to_int() else return usage()
   accesses = millions * 1_000_000
 
-  var phrasebook = Phrasebook { bus: Bus.new(made_up_cartridge(), Keypad.new(), Display.new()) }
+  var phrasebook = Phrasebook {
+    bus: Bus.from_list(made_up_cartridge(), Keypad.new(), Display.new()),
+  }
+
   start = Clock.monotonic()
   checksum = if args[0] == "live" {
     run_live(edit phrasebook, accesses)

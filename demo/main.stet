@@ -62,7 +62,7 @@ fn show_phrase(edit bus: Phrasebook, start: u16) {
 }
 
 fn main() {
-  var bus = Bus.new(make_cartridge(), Keypad.new(), Display.new())
+  var bus = Bus.from_list(make_cartridge(), Keypad.new(), Display.new())
   for keys in ["a1", "b2", "c3"] {
     for key in keys.bytes { bus.keypad.press(key) }
     run_firmware(edit bus)

@@ -12,29 +12,42 @@ fn made_up_cartridge(size: Size) -> List<u8> {
   cartridge
 }
 
-fn is_refused(cartridge: [u8]) -> Bool {
-  _ = Bus.new(cartridge, Keypad.new(), Display.new()) catch e { return e.size == cartridge.size }
+fn is_refused(take cartridge: List<u8>) -> Bool {
+  size = cartridge.size
+  _ = Bus.new(cartridge, Keypad.new(), Display.new()) catch copying {
+    _ = Bus.from_list(cartridge, Keypad.new(), Display.new()) catch reusing {
+      return copying.size == size and reusing.size == size
+    }
+
+    return false
+  }
+
   false
 }
 
-fn main() -> u8 {
-  bytes = made_up_cartridge(gibibyte + 1)
-  if not is_refused(bytes) {
-    Log.line("a cartridge of more than 1 GiB wasn't refused")
-    return 1
-  }
-
-  var bus = Bus.new(bytes[..gibibyte], Keypad.new(), Display.new())
+fn shows_every_byte(take bus: Bus<Keypad, Display>, bytes: [u8]) -> Bool {
   for bank in 0..0x1_0000 {
     bus.write(0x7000, u8(bank % 256))
     bus.write(0x7001, u8(bank / 256))
     for offset in 0..0x4000 {
       if bus.read(u16(0x8000 + offset)) != bytes[bank * 0x4000 + offset] {
         Log.line("byte {offset} of bank {bank} is wrong")
-        return 1
+        return false
       }
     }
   }
 
+  true
+}
+
+fn main() -> u8 {
+  if not is_refused(List.filled(gibibyte + 1, u8(0))) {
+    Log.line("a cartridge of more than 1 GiB wasn't refused")
+    return 1
+  }
+
+  bytes = made_up_cartridge(gibibyte)
+  if not shows_every_byte(Bus.new(bytes, Keypad.new(), Display.new()), bytes) { return 1 }
+  if not shows_every_byte(Bus.from_list(bytes, Keypad.new(), Display.new()), bytes) { return 1 }
   0
 }

@@ -1,4 +1,7 @@
-import ./helpers { RecordingBus, made_up_cartridge, recording_bus, select_bank }
+import phrasebus { Bus }
+import ./helpers {
+  Constructor, Recorder, RecordingBus, made_up_cartridge, recording_bus, select_bank,
+}
 
 fn read_window(edit bus: RecordingBus, start: Int) -> List<u8> {
   List.filled_by(0x4000, offset => bus.read(u16(start + offset)))
@@ -14,7 +17,7 @@ test "at power-on, both windows show bank 0" {
 
 test "every byte of a megabyte cartridge is in its bank" {
   cartridge = made_up_cartridge(1 << 20)
-  var bus = recording_bus(cartridge)
+  var bus = each(Constructor.all).make_bus(cartridge)
   for bank in 0..64 {
     select_bank(edit bus, bank)
     expect read_window(edit bus, 0x8000) == cartridge[bank * 0x4000..(bank + 1) * 0x4000]
@@ -34,6 +37,31 @@ test "a cartridge of any size reads as itself, and then as FF" {
   }
 
   expect read_window(edit bus, 0xc000) == expected[..0x4000]
+}
+
+// From 256 KiB up, the list is reused, and the cartridge's last 8 KiB are kept apart.
+test "a cartridge that's handed over reads as itself and then as FF, and leaves RAM all zeros" {
+  size = each(0, 1, 0x2000, 0x3_ffff, 0x4_0000, 0x4_0001, 0x4_1fff, 0x4_2000, 0x4_2001)
+  var expected = made_up_cartridge(size)
+  var bus = Constructor.from_list.make_bus(expected)
+  for address in 0..0x6000 { expect bus.read(u16(address)) == 0 }
+  for address in 0..0x7000 { bus.write(u16(address), 0xfe) }
+
+  expected.grow_to(18 * 0x4000, 0xff)
+  for bank in 0..18 {
+    select_bank(edit bus, bank)
+    expect read_window(edit bus, 0x8000) == expected[bank * 0x4000..(bank + 1) * 0x4000]
+    expect bus.read(0x6000) == 0xff and bus.read(0x7fff) == 0xff
+  }
+
+  expect read_window(edit bus, 0xc000) == expected[..0x4000]
+}
+
+test "Bus.new takes text and arrays as well as lists" {
+  text: Text = "hi"
+  var from_text = Bus.new(text, Recorder {}, Recorder {})
+  var from_array = Bus.new([u8(7); 2], Recorder {}, Recorder {})
+  expect from_text.read(0xc001) == 'i' and from_array.read(0xc001) == 7
 }
 
 test "a bank that the cartridge lacks reads as FF, and doesn't wrap around" {

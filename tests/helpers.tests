@@ -22,6 +22,15 @@ pub fn recording_bus(cartridge: [u8]) -> RecordingBus {
   Bus.new(cartridge, Recorder {}, Recorder {})
 }
 
+pub type Constructor = new | from_list
+
+pub fn Constructor.make_bus(self, cartridge: [u8]) -> RecordingBus {
+  match self {
+    :new => Bus.new(cartridge, Recorder {}, Recorder {})
+    :from_list => Bus.from_list(cartridge, Recorder {}, Recorder {})
+  }
+}
+
 // Makes a cartridge in which no byte is FF, and pages that are near each other all differ.
 pub fn made_up_cartridge(size: Size) -> List<u8> { List.filled_by(size, at => u8(at % 251)) }
 

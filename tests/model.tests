@@ -1,6 +1,6 @@
 // Compares the bus with a plain version, which has no page table and calls none of its code.
 import /bench/processor { Machine, Processor, bank_count }
-import ./helpers { Recorder, RecordingBus, made_up_cartridge, recording_bus }
+import ./helpers { Constructor, Recorder, RecordingBus, made_up_cartridge, recording_bus }
 
 type PlainBus {
   cartridge: List<u8>,
@@ -52,12 +52,22 @@ fn Place.address(self) -> u16 {
 type NearbyBank = u8 where it <= 4
 type Step = read(Place) | write(Place, u8) | switch(NearbyBank)
 
-const longest_cartridge: List<u8> = made_up_cartridge(0xffff)
+const longest_cartridge: List<u8> = made_up_cartridge(0x4_ffff)
 
 test "the bus agrees with a plain version" (size: u16, is_shortened: Bool, steps: List<Step>) {
   // Generated numbers lean toward small ones, so count from either end.
   cartridge = longest_cartridge[..if is_shortened { 0xffff - size } else { size }]
-  var bus = recording_bus(cartridge), plain = PlainBus { cartridge }
+  compare(recording_bus(cartridge), cartridge, 0, steps)
+}
+
+test "so does one that reuses a large list, near its end" (extra: u16, steps: List<Step>) {
+  cartridge = longest_cartridge[..0x4_0000 + Int(extra)]
+  compare(Constructor.from_list.make_bus(cartridge), cartridge, 15, steps)
+}
+
+// Takes the steps on both versions. A `switch` counts its bank from `first_bank`.
+fn compare(take bus: RecordingBus, cartridge: [u8], first_bank: u8, steps: [Step]) {
+  var plain = PlainBus { cartridge }
   for step in steps {
     match step {
       :read(place) => expect bus.read(place.address()) == plain.read(place.address())
@@ -66,8 +76,8 @@ test "the bus agrees with a plain version" (size: u16, is_shortened: Bool, steps
         plain.write(place.address(), value)
       }
       :switch(bank) => {
-        bus.write(0x7000, bank)
-        plain.write(0x7000, bank)
+        bus.write(0x7000, first_bank + bank)
+        plain.write(0x7000, first_bank + bank)
       }
     }
 
@@ -103,7 +113,8 @@ SideBySide is Machine {
 
 test "the bus agrees with a plain version through the benchmark's session" {
   cartridge = made_up_cartridge(bank_count * 0x4000)
-  var both = SideBySide { bus: recording_bus(cartridge), plain: PlainBus { cartridge } }
+  bus = each(Constructor.all).make_bus(cartridge)
+  var both = SideBySide { bus, plain: PlainBus { cartridge } }
   var processor = Processor.new(1)
   processor.run(edit both, 1_000_000)
   expect both.differences == 0
