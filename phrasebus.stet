@@ -38,25 +38,16 @@ const mirrors_end = 0x6000
 const page_size = 0x2000
 const page_count = 8
 
-// RAM and the cartridge lie in one list, in that order. So a read never has to ask which of them
-// it's for, which is a branch that's hard to predict.
-const rom_start = ram_size
+// RAM, a blank page for missing banks and the cartridge lie in one list, in that order. So a read
+// never has to ask which of them it's for, which is a branch that's hard to predict.
+const blank_start = ram_size
+const rom_start = blank_start + page_size
 
-// An entry of the page table, which is added to an address to find its place in that list. If the
-// list has no such place, the address is a register's or some other rare one, so one test covers
-// all.
+// An entry of the page table, which is added to an address to find its place in that list.
+// Registers and other rare addresses fall outside the list, so the one test of its range picks them
+// all out.
 type Displacement = Int where -0x1_0000 <= it <= max_cartridge_size
-
-const power_on_pages: [Displacement; page_count] = [
-  0,
-  -ram_size,
-  -2 * ram_size,
-  -0x1_0000,  // The registers' page leads to before the list's start.
-  bank_displacement(switchable_window, 0),
-  bank_displacement(switchable_window, 0),
-  bank_displacement(fixed_window, 0),
-  bank_displacement(fixed_window, 0),
-]
+type PageTable = [Displacement; page_count]
 
 // `Bus.from_list` copies a smaller cartridge than this, since its tail would be too much of it.
 const min_reused_size = 16 * bank_size
@@ -69,16 +60,19 @@ pub trait Device: Owned {
 }
 
 pub type Bus<Keys: Device, Screen: Device> {
-  pages: [Displacement; page_count],
+  pages: PageTable,
   memory: List<u8>,
   // The end of the cartridge, if `memory` has no room for it. It's slower to read.
   tail: List<u8>,
+  rom_size: Size,
   // The bank that the switchable window shows.
   pub readonly bank: u16,
   pub keypad: Keys,
   pub display: Screen,
 } where memory.size >= rom_start
-  claim every index in 0..page_count { follows_map(@pages[index], index, @bank) }
+  claim @rom_size == @memory.size - rom_start + @tail.size
+  claim every at in blank_start..rom_start { @memory[at] == 0xff }
+  claim every index in 0..page_count { follows_map(@pages[index], index, @bank, @rom_size) }
 
 // The cartridge has bytes that no bank number could reach.
 pub data CartridgeTooLarge { size: Size }
@@ -105,8 +99,10 @@ pub fn Bus.new(cartridge: [u8], take keypad: Keys, take display: Screen) -> Bus<
   var memory = List<u8>()
   memory.reserve_exact(rom_start + cartridge.size)
   memory.grow_to(ram_size, 0)
+  memory.grow_to(rom_start, open_bus)
   memory.extend(cartridge)
-  Bus { pages: power_on_pages, memory, tail: [], bank: 0, keypad, display }
+  rom_size = cartridge.size
+  Bus { pages: power_on_pages(rom_size), memory, tail: [], rom_size, bank: 0, keypad, display }
 }
 
 // Makes the same bus as `new`, but keeps the cartridge in the list that it came in. That halves the
@@ -126,14 +122,16 @@ pub fn Bus.from_list(
     return Bus.new(cartridge, keypad, display)
   }
 
-  // Move the cartridge up to make room for RAM, and save what falls off the end. Growing the list
-  // would be simpler, but then it may be copied or lose its huge pages, which slows every read.
+  // Move the cartridge up to make room before it, and save what falls off the end. Growing the list
+  // would be simpler, but then it may be copied or lose its huge pages, which slows its reads.
   var memory = take cartridge
-  moved = memory.size - rom_start
+  rom_size = memory.size
+  moved = rom_size - rom_start
   tail = copy memory[moved..]
   memory.copy_items(0, rom_start, moved)
   memory[..ram_size].fill(0)
-  Bus { pages: power_on_pages, memory, tail, bank: 0, keypad, display }
+  memory[blank_start..rom_start].fill(open_bus)
+  Bus { pages: power_on_pages(rom_size), memory, tail, rom_size, bank: 0, keypad, display }
 }
 
 // Reads a byte as the processor would. Unmapped addresses, and whatever a window shows beyond the
@@ -200,13 +198,31 @@ fn Bus.write_register(edit self, address: u16, value: u8) {
 
 fn Bus.select_bank(edit self, bank: u16) {
   @bank = bank
-  @pages[switchable_window / page_size] = bank_displacement(switchable_window, bank)
-  @pages[switchable_window / page_size + 1] = bank_displacement(switchable_window, bank)
+  point_window(edit @pages, switchable_window, bank, @rom_size)
 }
 
-// Returns the entry that makes both of a window's pages show a bank.
-fn bank_displacement(window: u16, bank: u16) -> Displacement {
-  rom_start + Int(bank) * bank_size - window
+fn power_on_pages(rom_size: Size) -> PageTable {
+  // Until it's pointed somewhere, a page leads to before the list's start. The registers' stays so.
+  var pages: PageTable = [-0x1_0000; page_count]
+  for address in 0..mirrors_end by page_size { pages[address / page_size] = -address }
+  point_window(edit pages, switchable_window, 0, rom_size)
+  point_window(edit pages, fixed_window, 0, rom_size)
+  pages
+}
+
+// Points both of a window's pages at a bank, or at the blank page if the cartridge lacks that bank.
+inline fn point_window(edit pages: PageTable, window: u16, bank: u16, rom_size: Size) {
+  require window == switchable_window or window == fixed_window
+
+  first = window / page_size
+  start = Int(bank) * bank_size
+  if start < rom_size {
+    pages[first] = rom_start + start - window
+    pages[first + 1] = pages[first]
+  } else {
+    pages[first] = blank_start - Int(window)
+    pages[first + 1] = pages[first] - page_size
+  }
 }
 
 // The claims above are written in terms of these definitions, which are never compiled.
@@ -219,12 +235,20 @@ pub spec fn Bus.rom(self) -> [u8] { @memory[rom_start..] + @tail }
 pub spec fn Bus.rom_byte(self, at: Int) -> u8 { @rom().get(at) else 0xff }
 
 // Whether an entry of the page table leads where the memory map says that it should.
-spec fn follows_map(entry: Int, index: Int, bank: Int) -> Bool {
+spec fn follows_map(entry: Int, index: Int, bank: Int, rom_size: Int) -> Bool {
   start = entry + index * page_size
   match index {
     0..=2 => start == 0
     3 => start + page_size <= 0
-    4..=5 => start == rom_start + bank * bank_size + (index - 4) * page_size
-    else => start == rom_start + (index - 6) * page_size
+    4..=5 => start == window_page_start(bank, index - 4, rom_size)
+    else => start == window_page_start(0, index - 6, rom_size)
+  }
+}
+
+spec fn window_page_start(bank: Int, half: Int, rom_size: Int) -> Int {
+  if bank * bank_size < rom_size {
+    rom_start + bank * bank_size + half * page_size
+  } else {
+    blank_start
   }
 }

@@ -39,7 +39,7 @@ test "a cartridge of any size reads as itself, and then as FF" {
   expect read_window(edit bus, 0xc000) == expected[..0x4000]
 }
 
-// From 256 KiB up, the list is reused, and the cartridge's last 8 KiB are kept apart.
+// From 256 KiB up, the list is reused, and the cartridge's last 16 KiB are kept apart.
 test "a cartridge that's handed over reads as itself and then as FF, and leaves RAM all zeros" {
   size = each(0, 1, 0x2000, 0x3_ffff, 0x4_0000, 0x4_0001, 0x4_1fff, 0x4_2000, 0x4_2001)
   var expected = made_up_cartridge(size)
