@@ -88,9 +88,9 @@ CartridgeTooLarge is Shown {
 // `from_list`.
 pub fn Bus.new(cartridge: [u8], take keypad: Keys, take display: Screen) -> Bus<Keys, Screen>
     fails CartridgeTooLarge {
-  tested claim fails == (cartridge.size > 1 << 30)
-  tested claim if succeeds { result.bank == 0 and result.ram().all(byte => byte == 0) }
-  tested claim if succeeds {
+  claim fails == (cartridge.size > 1 << 30)
+  claim if succeeds { result.bank == 0 and result.ram().all(byte => byte == 0) }
+  claim if succeeds {
     every at in 0..1 << 30 { result.rom_byte(at) == (cartridge.get(at) else 0xff) }
   }
 
@@ -112,9 +112,9 @@ pub fn Bus.from_list(
   take keypad: Keys,
   take display: Screen,
 ) -> Bus<Keys, Screen> fails CartridgeTooLarge {
-  tested claim fails == (old cartridge.size > 1 << 30)
-  tested claim if succeeds { result.bank == 0 and result.ram().all(byte => byte == 0) }
-  tested claim if succeeds {
+  claim fails == (old cartridge.size > 1 << 30)
+  claim if succeeds { result.bank == 0 and result.ram().all(byte => byte == 0) }
+  claim if succeeds {
     every at in 0..1 << 30 { result.rom_byte(at) == ((old cartridge).get(at) else 0xff) }
   }
 
@@ -137,7 +137,7 @@ pub fn Bus.from_list(
 // Reads a byte as the processor would. Unmapped addresses, and whatever a window shows beyond the
 // cartridge's end, give `open_bus`.
 pub inline fn Bus.read(edit self, address: u16) -> u8 {
-  tested claim match address {
+  claim match address {
     0x0000..=0x5fff => result == @ram()[address % 0x2000]
     0x7000 => result == @bank % 256
     0x7001 => result == @bank / 256
@@ -147,21 +147,21 @@ pub inline fn Bus.read(edit self, address: u16) -> u8 {
     else => result == 0xff
   }
 
-  tested claim @ram() == (old self).ram() and @rom() == (old self).rom() and @bank == old @bank
+  claim @ram() == (old self).ram() and @rom() == (old self).rom() and @bank == old @bank
 
   @memory.get(@locate(address)) else @read_elsewhere(address)
 }
 
 // Writes a byte as the processor would. A write to ROM or to an unmapped address does nothing.
 pub inline fn Bus.write(edit self, address: u16, value: u8) {
-  tested claim @rom() == (old self).rom()
-  tested claim every at in 0..0x2000 {
+  claim @rom() == (old self).rom()
+  claim every at in 0..0x2000 {
     @ram()[at]
       == if address < 0x6000 and at == address % 0x2000 { value } else { (old self).ram()[at] }
   }
 
-  tested claim @bank % 256 == if address == 0x7000 { value } else { old @bank % 256 }
-  tested claim @bank / 256 == if address == 0x7001 { value } else { old @bank / 256 }
+  claim @bank % 256 == if address == 0x7000 { value } else { old @bank % 256 }
+  claim @bank / 256 == if address == 0x7001 { value } else { old @bank / 256 }
 
   if address < mirrors_end {
     at = @locate(address)

@@ -61,11 +61,16 @@ pub fn write_then_read(edit bus: Bus<Keypad, Display>, written: u16, value: u8, 
 pub data Write { address: u16, value: u8 }
 
 // Whatever a program has written, it can still fetch any byte of the cartridge as it was supplied.
-pub fn scribble_then_fetch(cartridge: [u8], writes: [Write], at: Size) -> u8 {
+pub fn scribble_then_fetch(cartridge: [u8], is_reused: Bool, writes: [Write], at: Size) -> u8 {
   require at < cartridge.size <= 1 << 30
   claim succeeds and result == cartridge[at]
 
-  var bus = Bus.new(cartridge, Keypad.new(), Display.new())
+  var bus = if is_reused {
+    Bus.from_list(cartridge, Keypad.new(), Display.new())
+  } else {
+    Bus.new(cartridge, Keypad.new(), Display.new())
+  }
+
   for write in writes {
     invariant bus.rom_byte(at) == cartridge[at]  // No write changes ROM.
 
