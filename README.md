@@ -11,7 +11,7 @@ import local/phrasebus/keypad { Keypad }
 fn main() {
   var cartridge = List.filled(1 << 20, u8(0))
   cartridge[63 * phrasebus.bank_size] = 'H'
-  var bus = Bus.new(cartridge, Keypad.new(), Display.new())
+  var bus = Bus.from_list(cartridge, Keypad.new(), Display.new())
   bus.keypad.press('i')
 
   bus.write(0x7000, 63)                // Select bank 63,
@@ -21,6 +21,8 @@ fn main() {
   Console.print(bus.display.line(0))   // This prints "Hi".
 }
 ```
+
+`Bus.from_list` takes over the cartridge's list, so the cartridge is only in memory once, as long as you don't use the list again. `Bus.new` makes the same bus from any bytes, and copies them.
 
 demo/main.stet is a small phrasebook in three languages to start from. Build it with `stet build demo/main.stet -o tmp/demo`, and run `tmp/demo`.
 
@@ -39,19 +41,25 @@ demo/main.stet is a small phrasebook in three languages to start from. Build it 
 | Any other | FF | Ignored |
 
 - At power-on, RAM is all zeros and bank 0 is selected.
-- A bank number that's out of range doesn't wrap around. Whatever lies beyond the cartridge's end reads as FF, so a cartridge can have any size up to 1 GiB. `Bus.new` fails for a larger one.
+- A bank number that's out of range doesn't wrap around. Whatever lies beyond the cartridge's end reads as FF, so a cartridge can have any size up to 1 GiB. Making a bus fails for a larger one.
 - The keypad keeps 16 keys, whose codes are 1 to 255. `press` fails if it's full.
 - The display has two rows of 32 cells. `line(row)` reads one as Latin-1, and `cells` has the bytes.
-- To use a keypad or a display of your own, give `Bus.new` any type that is a `phrasebus.Device`. The keypad gets all accesses to 7100–71FF, and the display those to 7200–72FF.
+- To use a keypad or a display of your own, give the bus any type that is a `phrasebus.Device`. The keypad gets all accesses to 7100–71FF, and the display those to 7200–72FF.
 
 ## Speed
-An address's top four bits index a table of sixteen pages, and switching banks rewrites four of its entries. `Bus.new` copies the cartridge once. test/hundred_million.stet times a hundred million accesses over a 4 MiB cartridge. On one core, they took about:
+An address's top three bits index a table of eight pages, and switching banks rewrites two of its entries. A read of memory is one addition and one range test, and is inlined in your code. The bus needs about 16 KiB beyond the cartridge.
 
-| Accesses | Time |
-|-|-|
-| Reads at random addresses | 0.2 s |
-| Code, data and a few registers | 0.5 s |
-| A bank switch before each read | 0.9 s |
+bench/session.stet times an emulator's session over a 16 MiB cartridge, and says how to run it. Most of its time goes on the made-up processor's own branches, and on waiting for cartridge bytes that aren't in the cache. test/hundred_million.stet times three simpler loads over 4 MiB. On one core, they took about:
+
+| Accesses | Time | Peak memory |
+|-|-|-|
+| A billion in the session, live | 8 s | 16.4 MB |
+| A billion in the session, replayed | 5 s | 17.7 MB |
+| 100 million reads at random addresses | 0.13 s | |
+| 100 million to code, data and a few registers | 0.5 s | |
+| 100 million, with a bank switch before each read | 0.5 s | |
+
+Registers and unmapped addresses take a slower path. So do the last 16 KiB of a cartridge of 256 KiB or more that was given to `Bus.from_list`, which take about twice as long to read.
 
 ## What's proved
 - A byte that's written to RAM reads back through every mirror, and no other byte of RAM changes.
@@ -63,6 +71,6 @@ An address's top four bits index a table of sixteen pages, and switching banks r
 
 ## What's only tested
 - What the keypad's and the display's registers do, and `press` and `line`.
-- Speed. An access takes constant time because its only loop is over a window's four pages, but that's only timed.
+- Speed and memory. An access takes constant time because it has no loop, but that's only timed.
 
-Tests also compare the bus with a plain version on generated accesses, and read every byte of a 1 GiB cartridge.
+Tests also compare the bus with a plain version on generated accesses and through the benchmark's session, and read every byte of a 1 GiB cartridge.

@@ -44,12 +44,11 @@ const blank_start = ram_size
 const rom_start = blank_start + page_size
 
 // An entry of the page table, which is added to an address to find its place in that list.
-// Registers and other rare addresses fall outside the list, so the one test of its range picks them
-// all out.
+// Registers and other rare addresses fall outside the list, so one range test picks them all out.
 type Displacement = Int where -0x1_0000 <= it <= max_cartridge_size
 type PageTable = [Displacement; page_count]
 
-// `Bus.from_list` copies a smaller cartridge than this, since its tail would be too much of it.
+// `Bus.from_list` copies a smaller cartridge, since too much of it would be in the slower `tail`.
 const min_reused_size = 16 * bank_size
 
 // Something with registers, which are numbered by an address's low byte. The bus makes one call
@@ -202,7 +201,7 @@ fn Bus.select_bank(edit self, bank: u16) {
 }
 
 fn power_on_pages(rom_size: Size) -> PageTable {
-  // Until it's pointed somewhere, a page leads to before the list's start. The registers' stays so.
+  // The registers' page keeps this entry, which puts every address before the list's start.
   var pages: PageTable = [-0x1_0000; page_count]
   for address in 0..mirrors_end by page_size { pages[address / page_size] = -address }
   point_window(edit pages, switchable_window, 0, rom_size)
