@@ -38,3 +38,46 @@ test "other accesses leave the keys alone" {
   for register in 2..256 { expect pad.read(u8(register)) == 0xff }
   expect pad.waiting == 1 and pad.read(1) == 'a'
 }
+
+test "an empty keypad's unused registers read as FF too" {
+  var pad = Keypad.new()
+  expect pad.read(0) == 0 and pad.read(1) == 0
+  for register in 2..256 { expect pad.read(u8(register)) == 0xff }
+}
+
+// A step presses or takes several keys, so that the ring often fills up, empties and wraps around.
+type Burst = Int where 1 <= it <= 17
+type Step = press(KeyCode, Burst) | take_keys(Burst) | read(u8) | write(u8, u8)
+
+fn read_plain(edit keys: List<u8>, register: u8) -> u8 {
+  match register {
+    0 => u8(keys.size)
+    1 => if keys.is_empty() { 0 } else { keys.remove(0) }
+    else => 0xff
+  }
+}
+
+test "the keypad agrees with a plain list" (steps: List<Step>) {
+  var pad = Keypad.new(), keys = List<u8>()
+  for step in steps {
+    match step {
+      :press(first, count) => for later in 0..count {
+        key = u8((first + later) % 255 + 1)
+        if keys.size == 16 {
+          expect pad.press(key) fails Full {}
+        } else {
+          pad.press(key)
+          keys.push(key)
+        }
+      }
+      :take_keys(count) => for _ in 0..count { expect pad.read(1) == read_plain(edit keys, 1) }
+      :read(register) => expect pad.read(register) == read_plain(edit keys, register)
+      :write(register, value) => {
+        pad.write(register, value)
+        if register == 0 { keys.clear() }
+      }
+    }
+
+    expect pad.waiting == keys.size
+  }
+}
