@@ -23,6 +23,8 @@ type Count = Int where 0 <= it <= capacity
 
 // The waiting keys are in a ring, so that nothing is allocated or moved.
 pub type Keypad { ring: [u8; capacity], oldest: Slot, pub readonly waiting: Count }
+  // A key that's waiting can't be mistaken for no key.
+  claim every key in @keys() { key != 0 }
 
 pub data Full {}
 
@@ -30,10 +32,17 @@ Full is Shown {
   fn text(self) -> Text { "the keypad already has {capacity} keys waiting" }
 }
 
-pub fn Keypad.new() -> Keypad { Keypad { ring: [no_key; capacity], oldest: 0, waiting: 0 } }
+pub fn Keypad.new() -> Keypad {
+  claim result.keys().is_empty()
+
+  Keypad { ring: [no_key; capacity], oldest: 0, waiting: 0 }
+}
 
 // Adds a key after those that are waiting. If there's no room, it fails and changes nothing.
 pub fn Keypad.press(edit self, key: KeyCode) fails Full {
+  claim fails == ((old self).keys().size == 16)
+  claim if succeeds { @keys() == (old self).keys() + [key] } else { self == old self }
+
   if @waiting == capacity { fail Full {} }
   @ring[(@oldest + @waiting) % capacity] = key
   @waiting += 1
@@ -49,6 +58,16 @@ fn Keypad.take_key(edit self) -> u8 {
 
 pub Keypad is Device {
   fn read(edit self, register: u8) -> u8 {
+    spec before = (old self).keys()
+
+    claim result == match register {
+      0 => before.size
+      1 => before.first() else 0
+      else => 0xff
+    }
+
+    claim @keys() == if register == 1 and before.size > 0 { before[1..] } else { before }
+
     // Nearly every poll finds no key, and then the count is 0, just as `no_key` is.
     if @waiting == 0 and register <= key_register { return 0 }
 
@@ -60,6 +79,15 @@ pub Keypad is Device {
   }
 
   fn write(edit self, register: u8, _value: u8) {
+    claim @keys() == if register == 0 { [] } else { (old self).keys() }
+
     if register == count_register { @waiting = 0 }
   }
+}
+
+// The keys that are waiting, oldest first. The claims above are written in terms of this.
+pub spec fn Keypad.keys(self) -> [u8] {
+  claim result.size == @waiting
+
+  range_list(0, @waiting).map(place => @ring[(@oldest + place) % capacity])
 }
