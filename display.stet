@@ -22,7 +22,11 @@ pub type Cursor = Int where 0 <= it < cell_count
 
 pub type Display { pub readonly cells: [u8; cell_count], pub readonly cursor: Cursor }
 
-pub fn Display.new() -> Display { Display { cells: [' '; cell_count], cursor: 0 } }
+pub fn Display.new() -> Display {
+  claim result.cursor == 0 and result.cells.all(cell => cell == ' ')
+
+  Display { cells: [' '; cell_count], cursor: 0 }
+}
 
 // Returns a row as text, reading its bytes as Latin-1. Control codes appear as "�", so that a
 // cartridge can't send commands to a terminal. For another character set, read `cells`.
@@ -40,6 +44,15 @@ fn Display.advance(edit self) -> Cursor { replace(edit @cursor, (@cursor + 1) % 
 
 pub Display is Device {
   fn read(edit self, register: u8) -> u8 {
+    claim result == match register {
+      0 => old @cursor
+      1 => @cells[old @cursor]
+      else => 0xff
+    }
+
+    claim @cursor == if register == 1 { (old @cursor + 1) % 64 } else { old @cursor }
+    claim @cells == old @cells
+
     match register {
       display.cursor_register => u8(@cursor)
       display.cell_register => {
@@ -51,6 +64,21 @@ pub Display is Device {
   }
 
   fn write(edit self, register: u8, value: u8) {
+    claim @cursor == match register {
+      0 if value < 64 => value
+      1 => (old @cursor + 1) % 64
+      2 => 0
+      else => old @cursor
+    }
+
+    claim every at, cell in @cells {
+      cell == match register {
+        1 if at == old @cursor => value
+        2 => ' '
+        else => (old @cells)[at]
+      }
+    }
+
     match register {
       display.cursor_register => if value < cell_count { @cursor = value }
       display.cell_register => {
