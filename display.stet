@@ -31,12 +31,20 @@ pub fn Display.new() -> Display {
 // Returns a row as text, reading its bytes as Latin-1. Control codes appear as "�", so that a
 // cartridge can't send commands to a terminal. For another character set, read `cells`.
 pub fn Display.line(self, row: Row) -> Text {
+  claim utf8_chars(result) == @cells[row * 32..row * 32 + 32].map(shown_as)
+  claim every code in utf8_chars(result) { code >= 0x20 and code is not 0x7f..=0x9f }
+
   var text = ""
   for cell in @cells[row * columns..(row + 1) * columns] {
     text.push_char(if Char(cell).is_unsafe_to_print() { '�' } else { Char(cell) })
   }
 
   text
+}
+
+// The code point that a cell appears as. Latin-1's printable characters are their own code points.
+spec fn shown_as(cell: u8) -> Int {
+  if cell is 0x20..=0x7e | 0xa0..=0xff { cell } else { 0xfffd }
 }
 
 // Moves the cursor on, and returns where it was.
