@@ -82,13 +82,15 @@ CartridgeTooLarge is Shown {
   }
 }
 
-// Makes a bus as it is at power-on, with RAM full of zeros and bank 0 in both windows. It keeps its
-// own copy of the cartridge, which needn't be a whole number of banks. To do without the copy, see
-// `from_list`.
+// Makes a bus as it is at power-on, with RAM full of zeros, bank 0 in both windows and the devices
+// as they were given. It keeps its own copy of the cartridge, which needn't be a whole number of
+// banks. To do without the copy, see `from_list`.
 pub fn Bus.new(cartridge: [u8], take keypad: Keys, take display: Screen) -> Bus<Keys, Screen>
     fails CartridgeTooLarge {
   claim fails == (cartridge.size > 1 << 30)
   claim if succeeds { result.bank == 0 and result.ram().all(byte => byte == 0) }
+  claim if succeeds { identical(result.keypad, old keypad) }
+  claim if succeeds { identical(result.display, old display) }
   claim if succeeds {
     every at in 0..1 << 30 { result.rom_byte(at) == (cartridge.get(at) else 0xff) }
   }
@@ -113,6 +115,8 @@ pub fn Bus.from_list(
 ) -> Bus<Keys, Screen> fails CartridgeTooLarge {
   claim fails == (old cartridge.size > 1 << 30)
   claim if succeeds { result.bank == 0 and result.ram().all(byte => byte == 0) }
+  claim if succeeds { identical(result.keypad, old keypad) }
+  claim if succeeds { identical(result.display, old display) }
   claim if succeeds {
     every at in 0..1 << 30 { result.rom_byte(at) == ((old cartridge).get(at) else 0xff) }
   }

@@ -1,3 +1,6 @@
+import phrasebus { Bus }
+import phrasebus/display { Display }
+import phrasebus/keypad { Keypad }
 import ./helpers { Access, made_up_cartridge, recording_bus }
 
 test "accesses reach their own device once each, in order, even if they repeat" {
@@ -27,4 +30,17 @@ test "of all addresses, only a device's own reach it" {
 
   expect bus.keypad.log == keypad
   expect bus.display.log == display
+}
+
+// `from_list` has one path for a small cartridge, and another for a large one.
+test "a new bus keeps the keys and the text that its devices already had" {
+  var pad = Keypad.new(), screen = Display.new()
+  pad.press('h')
+  pad.press('i')
+  screen.write(1, '>')
+  cartridge = made_up_cartridge(each(0x4000, 0x4_0000))
+  var bus = each(Bus.new(cartridge, pad, screen), Bus.from_list(cartridge, pad, screen))
+  expect bus.read(0x7100) == 2
+  for _ in 0..2 { bus.write(0x7201, bus.read(0x7101)) }
+  expect bus.display.line(0).trim_end() == ">hi"
 }
