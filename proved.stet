@@ -1,6 +1,6 @@
 // Claims that depend on which devices a bus has. Users of the package can't import this file.
 import ./display { Display }
-import ./keypad { Keypad }
+import ./keypad { KeyCode, Keypad }
 import ./phrasebus { Bus, Device }
 
 // With the simulated devices, any access ends, leaves the heap alone and can't crash.
@@ -49,32 +49,87 @@ pub fn witness_write(edit bus: Bus<Witness, Witness>, address: u16, value: u8) {
   bus.write(address, value)
 }
 
-// A byte that's written to RAM reads back through every mirror.
-pub fn write_then_read(edit bus: Bus<Keypad, Display>, written: u16, value: u8, mirror: u16) -> u8 {
-  require written < 0x6000, mirror < 0x6000, written % 0x2000 == mirror % 0x2000
-  claim result == value
+// Something that an emulator does with its bus. A bank switch is a write.
+pub type Step = read(u16) | write(u16, u8) | press(KeyCode)
 
-  bus.write(written, value)
-  bus.read(mirror)
+fn Step.run(self, edit bus: Bus<Keypad, Display>) {
+  match self {
+    :read(address) => _ = bus.read(address)
+    :write(address, value) => bus.write(address, value)
+    :press(key) => bus.keypad.press(key) catch _ {}  // A full keypad drops it.
+  }
 }
 
-pub data Write { address: u16, value: u8 }
-
-// Whatever a program has written, it can still fetch any byte of the cartridge as it was supplied.
-pub fn scribble_then_fetch(cartridge: [u8], is_reused: Bool, writes: [Write], at: Size) -> u8 {
-  require at < cartridge.size <= 1 << 30
-  claim succeeds and result == cartridge[at]
-
-  var bus = if is_reused {
+fn power_on(cartridge: [u8], is_reused: Bool) -> Bus<Keypad, Display> {
+  if is_reused {
     Bus.from_list(cartridge, Keypad.new(), Display.new())
   } else {
     Bus.new(cartridge, Keypad.new(), Display.new())
   }
+}
 
-  for write in writes {
-    invariant bus.rom_byte(at) == cartridge[at]  // No write changes ROM.
+spec fn are_mirrors(a: u16, b: u16) -> Bool {
+  a < 0x6000 and b < 0x6000 and a % 0x2000 == b % 0x2000
+}
 
-    bus.write(write.address, write.value)
+// A byte that's written to RAM reads back through every mirror, whatever happens in between, short
+// of another write to that byte.
+pub fn write_then_read(
+  edit bus: Bus<Keypad, Display>,
+  written: u16,
+  value: u8,
+  between: [Step],
+  mirror: u16,
+) -> u8 {
+  proved require are_mirrors(written, mirror)
+  proved require every step in between {
+    if step is :write(address, _) { not are_mirrors(address, written) }
+  }
+
+  claim result == value
+
+  bus.write(written, value)
+  for step in between {
+    invariant bus.ram()[written % 0x2000] == value  // No other step changes this byte.
+
+    step.run(edit bus)
+  }
+
+  bus.read(mirror)
+}
+
+// What the steps last wrote through any of an address's mirrors, or 0 if they never did.
+spec fn last_written(steps: [Step], address: u16) -> u8 {
+  last = steps.last() else return 0
+  if last is :write(written, value) and are_mirrors(written, address) { return value }
+  last_written(steps[..steps.size - 1], address)
+}
+
+// From power-on, RAM never holds a byte that the program didn't put there, or one that's stale.
+pub fn run_then_read_ram(cartridge: [u8], is_reused: Bool, steps: [Step], address: u16) -> u8 {
+  require cartridge.size <= 1 << 30, address < 0x6000
+  claim succeeds and result == last_written(steps, address)
+
+  var bus = power_on(cartridge, is_reused)
+  for done, step in steps {
+    invariant bus.ram()[address % 0x2000] == last_written(steps[..done], address)
+
+    step.run(edit bus)
+  }
+
+  bus.read(address)
+}
+
+// Whatever a program has done, it can still fetch any byte of the cartridge as it was supplied.
+pub fn scribble_then_fetch(cartridge: [u8], is_reused: Bool, steps: [Step], at: Size) -> u8 {
+  require at < cartridge.size <= 1 << 30
+  claim succeeds and result == cartridge[at]
+
+  var bus = power_on(cartridge, is_reused)
+  for step in steps {
+    invariant bus.rom_byte(at) == cartridge[at]  // No step changes ROM.
+
+    step.run(edit bus)
   }
 
   bank = at / 0x4000

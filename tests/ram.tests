@@ -1,4 +1,4 @@
-import ./helpers { recording_bus }
+import ./helpers { Constructor, made_up_cartridge, recording_bus, select_bank }
 
 test "RAM starts as zeros" {
   var bus = recording_bus([])
@@ -35,4 +35,18 @@ test "unmapped addresses read as FF, and ignore writes" {
   }
 
   for address in 0..0x2000 { expect bus.read(u16(address)) == 0 }
+}
+
+test "RAM survives bank switches, and accesses to every other address" {
+  var bus = each(Constructor.all).make_bus(made_up_cartridge(0x4_0000))
+  for address in 0..0x2000 { bus.write(u16(address), u8(address % 241 + 1)) }
+  for bank in [0, 1, 15, 16, 0xffff] {
+    select_bank(edit bus, bank)
+    for address in 0x6000..=0xffff {
+      _ = bus.read(u16(address))
+      if address is not 0x7000..=0x7001 { bus.write(u16(address), 0) }
+    }
+
+    for address in 0..0x6000 { expect bus.read(u16(address)) == address % 0x2000 % 241 + 1 }
+  }
 }
