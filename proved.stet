@@ -3,14 +3,21 @@ import ./display { Display }
 import ./keypad { KeyCode, Keypad }
 import ./phrasebus { Bus, Device }
 
-// With the simulated devices, any access ends, leaves the heap alone and can't crash.
-pub fn read_and_write(edit bus: Bus<Keypad, Display>, address: u16, value: u8) -> u8 {
+// Something that an emulator does with its bus. A bank switch is a write.
+pub type Step = read(u16) | write(u16, u8) | press(KeyCode)
+
+// With the simulated devices, any step ends, leaves the heap alone and can't crash.
+pub fn Step.run(self, edit bus: Bus<Keypad, Display>) {
   claim terminates
   claim never allocates
+  claim never frees
   claim never panics
 
-  bus.write(address, value)
-  bus.read(address)
+  match self {
+    :read(address) => _ = bus.read(address)
+    :write(address, value) => bus.write(address, value)
+    :press(key) => bus.keypad.press(key) catch _ {}  // A full keypad drops it.
+  }
 }
 
 pub type Access = read(u8) | write(u8, u8)
@@ -47,17 +54,6 @@ pub fn witness_write(edit bus: Bus<Witness, Witness>, address: u16, value: u8) {
   claim bus.display.log == old bus.display.log + if address / 256 == 0x72 { [access] } else { [] }
 
   bus.write(address, value)
-}
-
-// Something that an emulator does with its bus. A bank switch is a write.
-pub type Step = read(u16) | write(u16, u8) | press(KeyCode)
-
-fn Step.run(self, edit bus: Bus<Keypad, Display>) {
-  match self {
-    :read(address) => _ = bus.read(address)
-    :write(address, value) => bus.write(address, value)
-    :press(key) => bus.keypad.press(key) catch _ {}  // A full keypad drops it.
-  }
 }
 
 fn power_on(cartridge: [u8], is_reused: Bool) -> Bus<Keypad, Display> {
