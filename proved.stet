@@ -56,6 +56,29 @@ pub fn witness_write(edit bus: Bus<Witness, Witness>, address: u16, value: u8) {
   bus.write(address, value)
 }
 
+// Through the bus, a read has just the answer and the effect that it has on the simulated device
+// itself, and leaves the other alone. So the devices' own claims hold at their addresses.
+pub fn read_matches_device(edit bus: Bus<Keypad, Display>, address: u16) -> Bool {
+  claim result
+
+  var pad = copy bus.keypad, screen = copy bus.display
+  answer = bus.read(address)
+  if address / 256 == 0x71 and pad.read(u8(address % 256)) != answer { return false }
+  if address / 256 == 0x72 and screen.read(u8(address % 256)) != answer { return false }
+  bus.keypad == pad and bus.display == screen
+}
+
+// So does a write.
+pub fn write_matches_device(edit bus: Bus<Keypad, Display>, address: u16, value: u8) -> Bool {
+  claim result
+
+  var pad = copy bus.keypad, screen = copy bus.display
+  bus.write(address, value)
+  if address / 256 == 0x71 { pad.write(u8(address % 256), value) }
+  if address / 256 == 0x72 { screen.write(u8(address % 256), value) }
+  bus.keypad == pad and bus.display == screen
+}
+
 fn power_on(cartridge: [u8], is_reused: Bool) -> Bus<Keypad, Display> {
   if is_reused {
     Bus.from_list(cartridge, Keypad.new(), Display.new())
