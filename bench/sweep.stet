@@ -1,0 +1,30 @@
+// A load that makes the same accesses whatever the cartridge's size, for test/constant_work.sh.
+import phrasebus { Bus, bank_size }
+import phrasebus/display { Display }
+import phrasebus/keypad { Keypad }
+
+pub type Constructor = new | from_list
+
+// Makes a bus. Each pass then reads and writes every address under the first, the middle and the
+// last bank, and a missing one, with a switch each time. Returns how many accesses that took.
+pub fn sweep(constructor: Constructor, bank_count: u16, passes: u8) -> Int {
+  cartridge = List.filled(Int(bank_count) * bank_size, u8(1))
+  var bus = match constructor {
+    :new => Bus.new(cartridge, Keypad.new(), Display.new())
+    :from_list => Bus.from_list(cartridge, Keypad.new(), Display.new())
+  }
+
+  var accesses = 0
+  for _ in 0..passes {
+    for address in 0..=0xffff {
+      for bank in [0, bank_count / 2, bank_count - 1, bank_count] {
+        bus.write(0x7000, u8(bank % 256))
+        bus.write(0x7001, u8(bank / 256))
+        bus.write(u16(address), bus.read(u16(address)))
+        accesses += 4
+      }
+    }
+  }
+
+  accesses
+}
