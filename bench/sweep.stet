@@ -5,15 +5,17 @@ import phrasebus/keypad { Keypad }
 
 pub type Constructor = new | from_list
 
-// Makes a bus. Each pass then reads and writes every address under the first, the middle and the
-// last bank, and a missing one, with a switch each time. Returns how many accesses that took.
-pub fn sweep(constructor: Constructor, bank_count: u16, passes: u8) -> Int {
-  cartridge = List.filled(Int(bank_count) * bank_size, u8(1))
-  var bus = match constructor {
+pub fn Constructor.make_bus(self, take cartridge: List<u8>) -> Bus<Keypad, Display> {
+  match self {
     :new => Bus.new(cartridge, Keypad.new(), Display.new())
     :from_list => Bus.from_list(cartridge, Keypad.new(), Display.new())
   }
+}
 
+// Makes a bus. Each pass then reads and writes every address under the first, the middle and the
+// last bank, and a missing one, with a switch each time. Returns how many accesses that took.
+pub fn sweep(constructor: Constructor, bank_count: u16, passes: u8) -> Int {
+  var bus = constructor.make_bus(List.filled(Int(bank_count) * bank_size, u8(1)))
   var accesses = 0
   for _ in 0..passes {
     for address in 0..=0xffff {

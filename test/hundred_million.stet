@@ -1,9 +1,10 @@
-// Times a hundred million accesses over a made-up cartridge, for each of three kinds of program,
-// and checks every byte that's read.
+// Times a hundred million accesses over a made-up cartridge, for each of three kinds of program and
+// each way to make a bus, and checks every byte that's read.
 import phrasebus { Bus }
 import random
 import phrasebus/display { Display }
 import phrasebus/keypad { Keypad }
+import /bench/sweep { Constructor }
 
 const bank_count = 256  // That's 4 MiB.
 const trace_size = 1_000_000
@@ -92,17 +93,25 @@ fn count_wrong_reads(edit bus: Bus<Keypad, Display>, accesses: [Access]) -> Int 
   wrong
 }
 
+fn is_quick_and_right(title: Str, take bus: Bus<Keypad, Display>, accesses: [Access]) -> Bool {
+  var wrong = 0
+  start = Clock.monotonic()
+  for _ in 0..repeats { wrong += count_wrong_reads(edit bus, accesses) }
+  elapsed = Clock.monotonic() - start
+  Console.print("{title}: {elapsed.ms()} ms, {wrong} wrong reads")
+  wrong == 0 and elapsed <= time_limit
+}
+
 fn main() -> u8 {
   var rng = random.new(2), has_passed = true
   cartridge = List.filled_by(bank_count * phrasebus.bank_size, _ => u8(rng.below(256)))
   for workload in Workload.all {
     accesses = make_accesses(workload, cartridge)
-    var bus = Bus.new(cartridge, Keypad.new(), Display.new()), wrong = 0
-    start = Clock.monotonic()
-    for _ in 0..repeats { wrong += count_wrong_reads(edit bus, accesses) }
-    elapsed = Clock.monotonic() - start
-    Console.print("{workload.title}: {elapsed.ms()} ms, {wrong} wrong reads")
-    if wrong > 0 or elapsed > time_limit { has_passed = false }
+    for constructor in Constructor.all {
+      title = "{workload.title}, by Bus.{constructor.name}"
+      bus = constructor.make_bus(cartridge)
+      if not is_quick_and_right(title, bus, accesses) { has_passed = false }
+    }
   }
 
   if has_passed { 0 } else { 1 }
