@@ -12,6 +12,9 @@
 5. An access takes constant time and allocates nothing, even if it switches banks. A hundred
    million of them take seconds.
 6. No address, value or bank number that an emulated program comes up with can crash my emulator.
+7. The keypad's and the display's registers do what README.md's memory map says, and nothing else.
+8. A new bus keeps my devices as I gave them.
+9. `Bus.from_list` doesn't copy a cartridge of 256 KiB or more, apart from its last 16 KiB.
 
 ## Other rules
 - An empty cartridge is accepted, and stands for an empty slot: both windows read as FF.

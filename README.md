@@ -22,7 +22,7 @@ fn main() {
 }
 ```
 
-`Bus.from_list` takes over the cartridge's list, so the cartridge is only in memory once, as long as you don't use the list again. `Bus.new` makes the same bus from any bytes, and copies them.
+`Bus.from_list` takes over the cartridge's list, so the cartridge is only in memory once, as long as you don't use the list again. (Below 256 KiB, it copies the list and frees it.) `Bus.new` makes the same bus from any bytes, and copies them. Both keep the devices as you give them, with any keys that are waiting and any text that's displayed.
 
 demo/main.stet is a small phrasebook in three languages to start from. Build it with `stet build demo/main.stet -o tmp/demo`, and run `tmp/demo`.
 
@@ -62,15 +62,29 @@ bench/session.stet times an emulator's session over a 16 MiB cartridge, and says
 Registers and unmapped addresses take a slower path. So do the last 16 KiB of a cartridge of 256 KiB or more that was given to `Bus.from_list`, which take about twice as long to read.
 
 ## What's proved
-- A byte that's written to RAM reads back through every mirror, and no other byte of RAM changes.
-- After any writes at all, selecting a cartridge byte's bank and reading the window gives that byte as it was supplied. No access changes ROM, and only a write to 7000 or 7001 changes the bank.
+- A byte that's written to RAM reads back through every mirror until it's next written, whatever reads, other writes, bank switches and key presses come between. A byte that was never written reads as 0.
+- After any of those, selecting a cartridge byte's bank and reading the window gives that byte as it was supplied. No access changes ROM, and only a write to 7000 or 7001 changes the bank.
 - The fixed window shows bank 0. Unmapped addresses, and those beyond the cartridge's end, read as FF.
-- A cartridge is refused exactly when it's over 1 GiB.
-- An access to a device's addresses reaches that device exactly once before it returns, with the right register and value, and a read gives the device's answer. No other access reaches a device. This is proved with devices that log their calls.
-- With the supplied keypad and display, an access always finishes, and never panics or allocates.
+- A cartridge is refused exactly when it's over 1 GiB. Otherwise the new bus has bank 0 selected, and its devices are as they were given.
+- An access to a device's addresses reaches that device exactly once before it returns, with the right register and value, and a read gives the device's answer. No other access reaches a device.
+- The supplied keypad's and display's registers do what the memory map says, and nothing else. The unused ones read as FF and ignore writes.
+- Keys come out in the order that they were pressed, and none of them is 0. `press` fails exactly when 16 are waiting, and then changes nothing.
+- `line` gives its row's 32 cells as Latin-1, with "�" for each control code.
+- With the supplied keypad and display, a read, a write or a press always finishes, and never panics, allocates or frees.
+
+The claims on one call are beside its code, and those on several calls are in proved.stet.
+
+### Where the proofs stop
+- "Exactly once" is proved with devices that log their calls, and the rest with the supplied ones. Nothing is proved about a device of your own, which could panic, allocate or never return.
+- That an access leaves the heap alone is checked by the compiler in this package's native build, and not in your program or in JavaScript.
+- An access is proved to finish, but not within any number of steps.
 
 ## What's only tested
-- What the keypad's and the display's registers do, and `press` and `line`.
-- Speed and memory. An access takes constant time because it has no loop, but that's only timed.
+- **Constant time.** test/constant_work.sh counts the work of reading and writing every address under four banks, and expects exactly the same count for small cartridges as for one of 256 MiB. That leaves out the cache, so scattered reads of a large cartridge still take longer.
+- **Speed.** test/hundred_million.stet gives each hundred million accesses 10 seconds, on a bus from each of `Bus.new` and `Bus.from_list`.
+- **Memory.** tests/memory.tests counts the bytes that making a bus allocates. `Bus.from_list` gets 17 KiB for a cartridge of 256 KiB or more, and `Bus.new` gets that and one copy of the cartridge.
 
-Tests also compare the bus with a plain version on generated accesses and through the benchmark's session, and read every byte of a 1 GiB cartridge.
+Tests also compare the bus with a plain version on generated accesses and through the benchmark's session, compare the keypad with a plain list, and read every byte of a 1 GiB cartridge. The times and peak memory under Speed were measured by hand, and no test holds the bus to them.
+
+## What's checked at run time
+A key for `press` can't be 0, and a row for `line` has to be 0 or 1. Where the compiler can't prove that of your call, it's checked there, and a bad one panics.
