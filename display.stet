@@ -4,6 +4,8 @@ pub module
 
 import ./phrasebus { Device, open_bus }
 
+must not panic
+
 pub const rows = 2
 pub const columns = 32
 pub const cell_count = rows * columns

@@ -43,3 +43,14 @@ test "a line is Latin-1, with no control codes" {
   screen.print_at(0, [0xbf, 'S', 0xed, '?', 0x1b, 0x7f, 0x9b, 0])
   expect screen.line(0).trim_end() == "¿Sí?����"
 }
+
+test "every byte appears as one character, in either row" {
+  row = each(0, 1)
+  for byte in 0..256 {
+    var screen = Display.new()
+    screen.print_at(u8(row * 32 + 31), [u8(byte)])
+    is_control = byte < 0x20 or byte is 0x7f..=0x9f
+    expect screen.line(row) == "{" ".repeat(31)}{if is_control { '�' } else { Char(u8(byte)) }}"
+    expect screen.line(1 - row) == " ".repeat(32)
+  }
+}

@@ -4,6 +4,8 @@ pub module
 
 import ./phrasebus { Device, open_bus }
 
+must not panic
+
 // How many presses can wait at once.
 pub const capacity = 16
 
