@@ -20,6 +20,9 @@ pub const no_key: u8 = 0
 // A key's code. The emulator chooses which key has which.
 pub type KeyCode = u8 where it != no_key
 
+// The claims on `press` only cover what this type lets in, so it mustn't shut out a key.
+claim every code: u8 { (KeyCode.of(code) is none) == (code == 0) }
+
 type Slot = Int where 0 <= it < capacity
 type Count = Int where 0 <= it <= capacity
 
