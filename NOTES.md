@@ -3,6 +3,9 @@
 ## Open questions
 - SPEC.md says that "the builder" draws the memory map. That's taken to mean whoever builds this
   package, so there's one map, the phrasebook's, and callers can't draw another.
+- Should `press` ignore a key of 0, or fail? Today it's the caller's mistake, and panics, since a
+  read of 7101 gives 0 for no key. So an emulator that passes on a terminal's bytes untested stops
+  at Ctrl-Space. README.md warns of it.
 
 ## Rules that must always hold
 1. A byte that I write to RAM reads back through every mirror, and no other byte changes.

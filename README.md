@@ -68,9 +68,9 @@ Registers and unmapped addresses take a slower path. So do the last 16 KiB of a 
 - A cartridge is refused exactly when it's over 1 GiB. Otherwise the new bus has bank 0 selected, and its devices are as they were given.
 - An access to a device's addresses reaches that device exactly once before it returns, with the right register and value, and a read gives the device's answer. No other access reaches a device.
 - The supplied keypad's and display's registers do what the memory map says, and nothing else. The unused ones read as FF and ignore writes.
-- Keys come out in the order that they were pressed, and none of them is 0. `press` fails exactly when 16 are waiting, and then changes nothing.
-- `line` gives its row's 32 cells as Latin-1, with "�" for each control code.
-- With the supplied keypad and display, a read, a write or a press always finishes, and never panics, allocates or frees.
+- `press` takes any key from 1 to 255. It fails exactly when 16 are waiting, and then changes nothing. Keys come out in the order that they were pressed.
+- `line` gives its row's 32 cells as Latin-1, with "�" for each control code. Nothing that's on the display can make it panic.
+- With the supplied keypad and display, a read, a write or a press always finishes, and never panics, allocates or frees. That leaves out pressing 0, which isn't a key, and does panic.
 
 The claims on one call are beside its code, and those on several calls are in proved.stet.
 
@@ -78,6 +78,8 @@ The claims on one call are beside its code, and those on several calls are in pr
 - "Exactly once" is proved with devices that log their calls, and the rest with the supplied ones. Nothing is proved about a device of your own, which could panic, allocate or never return.
 - That an access leaves the heap alone is checked by the compiler in this package's native build, and not in your program or in JavaScript.
 - An access is proved to finish, but not within any number of steps.
+
+To check your own native program and devices, put `claim terminates`, `claim never panics` and `claim never allocates` on a function of yours that reads and writes the bus, and run `stet prove`.
 
 ## What's only tested
 - **Constant time.** test/constant_work.sh counts the work of reading and writing every address under four banks, and expects exactly the same count for small cartridges as for one of 256 MiB. That leaves out the cache, so scattered reads of a large cartridge still take longer.
@@ -87,4 +89,4 @@ The claims on one call are beside its code, and those on several calls are in pr
 Tests also compare the bus with a plain version on generated accesses and through the benchmark's session, compare the keypad with a plain list, and read every byte of a 1 GiB cartridge. The times and peak memory under Speed were measured by hand, and no test holds the bus to them.
 
 ## What's checked at run time
-A key for `press` can't be 0, and a row for `line` has to be 0 or 1. Where the compiler can't prove that of your call, it's checked there, and a bad one panics.
+A key for `press` can't be 0, and a row for `line` has to be 0 or 1. Where the compiler can't prove that of your call, it's checked there, and a bad one panics. A terminal sends 0 for Ctrl-Space, so test a byte from outside first, with `keypad.KeyCode.of(byte)`.
