@@ -47,7 +47,7 @@ test "an empty keypad's unused registers read as FF too" {
 
 // A step presses or takes several keys, so that the ring often fills up, empties and wraps around.
 type Burst = Int where 1 <= it <= 17
-type Step = press(KeyCode, Burst) | take_keys(Burst) | read(u8) | write(u8, u8)
+type Step = press(u8, Burst) | take_keys(Burst) | read(u8) | write(u8, u8)
 
 fn read_plain(edit keys: List<u8>, register: u8) -> u8 {
   match register {
@@ -62,12 +62,14 @@ test "the keypad agrees with a plain list" (steps: List<Step>) {
   for step in steps {
     match step {
       :press(first, count) => for later in 0..count {
-        key = u8((first + later) % 255 + 1)
-        if keys.size == 16 {
-          expect pad.press(key) fails Full {}
+        byte = u8.wrap(first + later)
+        if byte == 0 {
+          pad.press(byte)
+        } else if keys.size == 16 {
+          expect pad.press(byte) fails Full {}
         } else {
-          pad.press(key)
-          keys.push(key)
+          pad.press(byte)
+          keys.push(byte)
         }
       }
       :take_keys(count) => for _ in 0..count { expect pad.read(1) == read_plain(edit keys, 1) }

@@ -1,10 +1,11 @@
 // Claims that depend on which devices a bus has. Users of the package can't import this file.
 import ./display { Display }
-import ./keypad { KeyCode, Keypad }
+import ./keypad { Keypad }
 import ./phrasebus { Bus, Device }
 
-// Something that an emulator does with its bus. A bank switch is a write.
-pub type Step = read(u16) | write(u16, u8) | press(KeyCode)
+// Something that an emulator does with its bus. A bank switch is a write. These hold plain numbers,
+// since a narrower type would hide from the claims below some values that a caller can pass.
+pub type Step = read(u16) | write(u16, u8) | press(u8)
 
 // With the simulated devices, any step ends, leaves the heap alone and can't crash.
 pub fn Step.run(self, edit bus: Bus<Keypad, Display>) {
@@ -16,7 +17,7 @@ pub fn Step.run(self, edit bus: Bus<Keypad, Display>) {
   match self {
     :read(address) => _ = bus.read(address)
     :write(address, value) => bus.write(address, value)
-    :press(key) => bus.keypad.press(key) catch _ {}  // A full keypad drops it.
+    :press(byte) => bus.keypad.press(byte) catch _ {}  // A full keypad drops it.
   }
 }
 
@@ -77,6 +78,44 @@ pub fn write_matches_device(edit bus: Bus<Keypad, Display>, address: u16, value:
   if address / 256 == 0x71 { pad.write(u8(address % 256), value) }
   if address / 256 == 0x72 { screen.write(u8(address % 256), value) }
   bus.keypad == pad and bus.display == screen
+}
+
+// The count at 7100 is exactly how many keys 7101 gives before it gives 0, and those are all the
+// keys that were waiting, oldest first.
+pub fn count_then_take_keys(edit bus: Bus<Keypad, Display>) -> (u8, List<u8>) {
+  claim terminates
+  claim never panics
+  claim result.0 == result.1.size
+  claim result.1 == (old bus).keypad.keys()
+
+  count = bus.read(0x7100)
+  var taken = List<u8>()
+  loop {
+    invariant taken + bus.keypad.keys() == (old bus).keypad.keys()
+    decreases bus.keypad.waiting
+
+    key = bus.read(0x7101)
+    if key == 0 { return (count, taken) }
+    taken.push(key)
+  }
+}
+
+// Whatever bytes are pressed, all but the zeros come out in that order, after the keys that were
+// already waiting. None is lost until there are 16.
+pub fn press_then_take_keys(edit bus: Bus<Keypad, Display>, bytes: [u8]) -> List<u8> {
+  spec before = (old bus).keypad.keys()
+
+  claim never panics
+  claim result == (before + bytes.filter(byte => byte != 0)).first_items(16)
+
+  for done, pressed in bytes {
+    invariant bus.keypad.keys()
+      == (before + bytes[..done].filter(byte => byte != 0)).first_items(16)
+
+    bus.keypad.press(pressed) catch _ {}
+  }
+
+  count_then_take_keys(edit bus).1
 }
 
 fn power_on(cartridge: [u8], is_reused: Bool) -> Bus<Keypad, Display> {
