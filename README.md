@@ -42,7 +42,8 @@ demo/main.stet is a small phrasebook in three languages to start from. Build it 
 
 - At power-on, RAM is all zeros and bank 0 is selected.
 - A bank number that's out of range doesn't wrap around. Whatever lies beyond the cartridge's end reads as FF, so a cartridge can have any size up to 1 GiB. Making a bus fails for a larger one.
-- The keypad keeps 16 keys, whose codes are 1 to 255. `press` fails if it's full.
+- The keypad keeps 16 keys, whose codes are 1 to 255. Pressing another fails with `Full`.
+- `press` takes any byte. 0 isn't a key, so pressing it succeeds and changes nothing, even when 16 keys are waiting.
 - The display has two rows of 32 cells. `line(row)` reads one as Latin-1, and `cells` has the bytes.
 - To use a keypad or a display of your own, give the bus any type that is a `phrasebus.Device`. The keypad gets all accesses to 7100–71FF, and the display those to 7200–72FF.
 
@@ -68,9 +69,10 @@ Registers and unmapped addresses take a slower path. So do the last 16 KiB of a 
 - A cartridge is refused exactly when it's over 1 GiB. Otherwise the new bus has bank 0 selected, and its devices are as they were given.
 - An access to a device's addresses reaches that device exactly once before it returns, with the right register and value, and a read gives the device's answer. No other access reaches a device.
 - The supplied keypad's and display's registers do what the memory map says, and nothing else. The unused ones read as FF and ignore writes.
-- `press` takes any key from 1 to 255. It fails exactly when 16 are waiting, and then changes nothing. Keys come out in the order that they were pressed.
+- Pressing a key from 1 to 255 fails exactly when 16 are waiting, and then changes nothing. Pressing 0 always succeeds, and changes nothing.
+- The count at 7100 is exactly how many keys you can take from 7101 before it gives 0. They come out in the order that they were pressed.
 - `line` gives its row's 32 cells as Latin-1, with "�" for each control code. Nothing that's on the display can make it panic.
-- With the supplied keypad and display, a read, a write or a press always finishes, and never panics, allocates or frees. That leaves out pressing 0, which isn't a key, and does panic.
+- With the supplied keypad and display, a read, a write or a press of any byte always finishes, and never panics, allocates or frees.
 
 The claims on one call are beside its code, and those on several calls are in proved.stet.
 
@@ -89,4 +91,4 @@ To check your own native program and devices, put `claim terminates`, `claim nev
 Tests also compare the bus with a plain version on generated accesses and through the benchmark's session, compare the keypad with a plain list, and read every byte of a 1 GiB cartridge. The times and peak memory under Speed were measured by hand, and no test holds the bus to them.
 
 ## What's checked at run time
-A key for `press` can't be 0, and a row for `line` has to be 0 or 1. Where the compiler can't prove that of your call, it's checked there, and a bad one panics. A terminal sends 0 for Ctrl-Space, so test a byte from outside first, with `keypad.KeyCode.of(byte)`.
+A row for `line` has to be 0 or 1. Where the compiler can't prove that of your call, it's checked there, and a bad one panics.

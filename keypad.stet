@@ -20,7 +20,7 @@ pub const no_key: u8 = 0
 // A key's code. The emulator chooses which key has which.
 pub type KeyCode = u8 where it != no_key
 
-// The claims on `press` only cover what this type lets in, so it mustn't shut out a key.
+// Callers may test their bytes with this type, so it mustn't shut out a key.
 claim every code: u8 { (KeyCode.of(code) is none) == (code == 0) }
 
 type Slot = Int where 0 <= it < capacity
@@ -44,10 +44,12 @@ pub fn Keypad.new() -> Keypad {
 }
 
 // Adds a key after those that are waiting. If there's no room, it fails and changes nothing.
-pub fn Keypad.press(edit self, key: KeyCode) fails Full {
-  claim fails == ((old self).keys().size == 16)
-  claim if succeeds { @keys() == (old self).keys() + [key] } else { self == old self }
+// It takes any byte. 0 isn't a key, so pressing it succeeds and changes nothing, even with no room.
+pub fn Keypad.press(edit self, key: u8) fails Full {
+  claim fails == (key != 0 and (old self).keys().size == 16)
+  claim if succeeds and key != 0 { @keys() == (old self).keys() + [key] } else { self == old self }
 
+  if key == no_key { return }
   if @waiting == capacity { fail Full {} }
   @ring[(@oldest + @waiting) % capacity] = key
   @waiting += 1
