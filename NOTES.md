@@ -3,7 +3,7 @@
 ## Rules that must always hold
 1. A byte that I write to RAM reads back through every mirror, and no other byte changes.
 2. I can reach every byte of my cartridge by selecting its bank.
-3. No write ever changes my cartridge.
+3. No write or restore ever changes my cartridge.
 4. Each register access reaches its device exactly once, in order, and nothing else reaches one.
 5. An access takes constant time and allocates nothing, even if it switches banks. A hundred
    million of them take seconds.
@@ -14,6 +14,19 @@
 10. No byte that I pass to the supplied keypad can crash my emulator, and a press allocates nothing.
 11. The count at 7100 is exactly how many keys I can take from 7101 before it gives 0, and they come
     out in the order that they were pressed.
+12. After I restore a save, every sequence of reads, writes and presses gives just what it would
+    have given when I saved.
+13. A restore that fails changes nothing, in either device. With the supplied devices, no bytes that
+    I give it can crash my emulator.
+14. Saving never fails and changes nothing. Neither saving nor restoring is a register access.
+15. Two machines with equal cartridges, in the same state, give identical saves. With the supplied
+    devices, a save has at most 8,400 bytes.
+16. A restore always refuses a save that's cut short, lengthened or changed in one byte, then one
+    whose cartridge differs in size or in one byte, and then one that describes an impossible state.
+17. A bus reads through its cartridge at most once to recognize it, and doesn't copy it for that.
+    Otherwise saving and restoring take no longer with a larger one, and 10,000 of each take under
+    a second.
+18. A device that can't be saved still works on a bus.
 
 ## Other rules
 - "The builder" in SPEC.md is this package's author. There's one fixed memory map, and callers don't
@@ -23,3 +36,5 @@
 - The display's cursor moves from the end of the first row to the second, and from the last cell
   back to the first.
 - `line` shows control codes as "�", so that a cartridge can't send commands to a terminal.
+- A save doesn't say what kind of device made each part. A bus with other devices restores it if
+  they take those bytes.
