@@ -2,7 +2,7 @@
 
 pub module
 
-import ./phrasebus { Device, open_bus }
+import ./phrasebus { Device, Savable, open_bus }
 
 must not panic
 
@@ -99,4 +99,28 @@ pub Display is Device {
       else => {}
     }
   }
+}
+
+// Its part of a save is the cells, and then the cursor.
+pub Display is Savable {
+  fn save(self) -> List<u8> {
+    claim result.size == 65 and result[..64] == @cells[..] and result[64] == @cursor
+
+    concat([@cells, [u8(@cursor)]])
+  }
+
+  fn decode(self, bytes: [u8]) -> Display? {
+    claim (result is none) == (bytes.size != 65 or bytes[64] > 63)
+    claim if result is some(screen) {
+      screen.cells[..] == bytes[..64] and screen.cursor == bytes[64]
+    }
+
+    if bytes.size != cell_count + 1 { return none }
+    var screen = Display.new()
+    screen.cursor = try Cursor.of(bytes[cell_count])
+    screen.cells.copy_from(bytes[..cell_count])
+    screen
+  }
+
+  fn restore(edit self, take state: Display) { self = state }
 }

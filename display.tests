@@ -54,3 +54,22 @@ test "every byte appears as one character, in either row" {
     expect screen.line(1 - row) == " ".repeat(32)
   }
 }
+
+test "it saves its cells and its cursor, and takes them back" {
+  var screen = Display.new(), other = Display.new()
+  screen.print_at(62, [0, 0xff, 'a'])
+  cursor = each(u8(0), 1, 63)
+  screen.write(0, cursor)
+  saved = screen.save()
+  expect saved == concat(["a", " ".repeat(61), [0, 0xff, cursor]])
+
+  other.print_at(9, "old")
+  other.restore(other.decode(saved) else panic("the state was refused"))
+  expect other == screen
+}
+
+test "it refuses to take back a cursor that's off the display, or the wrong number of cells" {
+  screen = Display.new()
+  for cursor in 64..256 { expect screen.decode(List.filled(65, u8(cursor))) is none }
+  for size in [0, 1, 64, 66] { expect screen.decode(List.filled(size, u8(0))) is none }
+}

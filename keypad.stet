@@ -2,7 +2,7 @@
 
 pub module
 
-import ./phrasebus { Device, open_bus }
+import ./phrasebus { Device, Savable, open_bus }
 
 must not panic
 
@@ -90,6 +90,28 @@ pub Keypad is Device {
 
     if register == count_register { @waiting = 0 }
   }
+}
+
+// Its part of a save is the waiting keys, oldest first. Where they lie in the ring is left out,
+// since that depends on what was pressed before.
+pub Keypad is Savable {
+  fn save(self) -> List<u8> {
+    claim result == @keys()
+
+    List.filled_by(@waiting, place => @ring[(@oldest + place) % capacity])
+  }
+
+  fn decode(self, bytes: [u8]) -> Keypad? {
+    claim (result is none) == (bytes.size > 16 or bytes.has(0))
+    claim if result is some(pad) { pad.keys() == bytes }
+
+    if bytes.size > capacity or bytes.has(no_key) { return none }
+    var ring = [no_key; capacity]
+    ring[..bytes.size].copy_from(bytes)
+    Keypad { ring, oldest: 0, waiting: bytes.size }
+  }
+
+  fn restore(edit self, take state: Keypad) { self = state }
 }
 
 // The keys that are waiting, oldest first. The claims above are written in terms of this.

@@ -83,3 +83,27 @@ test "the keypad agrees with a plain list" (steps: List<Step>) {
     expect pad.waiting == keys.size
   }
 }
+
+test "it saves just the waiting keys and takes them back, wherever its ring starts" {
+  var pad = Keypad.new(), other = Keypad.new()
+  for _ in 0..each(0..16) {
+    pad.press('x')
+    _ = pad.read(1)
+  }
+
+  keys = List.filled_by(each(0, 1, 15, 16), at => u8(0xff - at))
+  for key in keys { pad.press(key) }
+  expect pad.save() == keys
+
+  other.press('y')
+  other.restore(other.decode(keys) else panic("the keys were refused"))
+  for key in keys { expect other.read(1) == key }
+  expect other.read(1) == 0
+}
+
+test "it refuses to take back a key of 0, or 17 keys" {
+  pad = Keypad.new()
+  expect pad.decode([0]) is none
+  expect pad.decode(['a', 0, 'b']) is none
+  expect pad.decode([1; 17]) is none
+}

@@ -58,6 +58,21 @@ pub trait Device: Owned {
   write(edit self, register: u8, value: u8)
 }
 
+// A device whose state can go in a save. Taking it back has two steps, and only the first can
+// refuse, so that a bus can ask both of its devices before it changes either.
+pub trait Savable: Device {
+  // What `decode` hands to `restore`.
+  type State
+
+  // Gives the device's state, as any number of bytes. The same state should give the same bytes.
+  save(self) -> List<u8>
+
+  // Reads what `save` gave, or returns none to refuse it. It may be given any bytes.
+  decode(self, bytes: [u8]) -> Self.State?
+
+  restore(edit self, take state: Self.State)
+}
+
 pub type Bus<Keys: Device, Screen: Device> {
   pages: PageTable,
   memory: List<u8>,
