@@ -1,0 +1,75 @@
+// How a save is laid out as bytes, which README.md describes too. People keep their saves in files,
+// so another layout needs another version in `mark`.
+import crc
+import ./phrasebus { ram_size }
+
+must not panic
+
+// The last byte is the version.
+const mark: [u8; 8] = ['P', 'H', 'R', 'S', 'B', 'U', 'S', 1]
+
+// Where each field starts. The devices' parts follow RAM, and a checksum of all that comes last.
+const keypad_size_at = 8
+const display_size_at = 16
+const cartridge_size_at = 24
+const cartridge_checksum_at = 32
+const bank_at = 40
+const ram_at = 42
+const devices_at = ram_at + ram_size
+
+const checksum_size = 8
+
+// The size of a save whose devices give no bytes.
+const fixed_size = devices_at + checksum_size
+
+// What a save has in place of its cartridge.
+pub data Fingerprint { size: u64, checksum: u64 }
+
+pub fn Fingerprint.of_cartridge(cartridge: [u8]) -> Fingerprint {
+  Fingerprint { size: u64(cartridge.size), checksum: crc.crc64(0, cartridge) }
+}
+
+pub data Contents { cartridge: Fingerprint, bank: u16, ram: [u8], keypad: [u8], display: [u8] }
+  where ram.size == ram_size
+
+pub fn encode(contents: Contents) -> List<u8> {
+  var save = List<u8>()
+  save.reserve_exact(fixed_size + contents.keypad.size + contents.display.size)
+  save.extend(mark)
+  save.put_le64(u64(contents.keypad.size))
+  save.put_le64(u64(contents.display.size))
+  save.put_le64(contents.cartridge.size)
+  save.put_le64(contents.cartridge.checksum)
+  save.put_le16(contents.bank)
+  save.extend(contents.ram)
+  save.extend(contents.keypad)
+  save.extend(contents.display)
+  save.put_le64(crc.crc64(0, save))
+  save
+}
+
+// Returns none unless the bytes are a whole, undamaged save of this version.
+pub fn decode(save: [u8]) -> Contents? {
+  if save.size < fixed_size or not save.starts_with(mark) { return none }
+
+  // The sizes have to add up, so that a save can't be cut short or lengthened even where the
+  // checksum would happen to match.
+  keypad_size = try Size.of(save.load_le64(keypad_size_at))
+  display_size = try Size.of(save.load_le64(display_size_at))
+  if save.size != fixed_size + keypad_size + display_size { return none }
+
+  display_at = devices_at + keypad_size
+  checksum_at = save.size - checksum_size
+  if save.load_le64(checksum_at) != crc.crc64(0, save[..checksum_at]) { return none }
+
+  Contents {
+    cartridge: Fingerprint {
+      size: save.load_le64(cartridge_size_at),
+      checksum: save.load_le64(cartridge_checksum_at),
+    },
+    bank: save.load_le16(bank_at),
+    ram: save[ram_at..devices_at],
+    keypad: save[devices_at..display_at],
+    display: save[display_at..checksum_at],
+  }
+}
