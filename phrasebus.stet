@@ -12,6 +12,8 @@
 
 pub module
 
+import ./layout { Contents, Fingerprint }
+
 must not panic
 
 pub const ram_size = 0x2000
@@ -62,7 +64,7 @@ pub trait Device: Owned {
 // refuse, so that a bus can ask both of its devices before it changes either.
 pub trait Savable: Device {
   // What `decode` hands to `restore`.
-  type State
+  type State: Owned
 
   // Gives the device's state, as any number of bytes. The same state should give the same bytes.
   save(self) -> List<u8>
@@ -79,6 +81,8 @@ pub type Bus<Keys: Device, Screen: Device> {
   // The end of the cartridge, if `memory` has no room for it. It's slower to read.
   tail: List<u8>,
   rom_size: Size,
+  // This is taken as the bus is made, so that no save or restore has to read the cartridge.
+  fingerprint: Fingerprint,
   // The bank that the switchable window shows.
   pub readonly bank: u16,
   pub keypad: Keys,
@@ -94,6 +98,19 @@ pub data CartridgeTooLarge { size: Size }
 CartridgeTooLarge is Shown {
   fn text(self) -> Text {
     "the cartridge has {@size} bytes, but bank numbers only reach {max_cartridge_size}"
+  }
+}
+
+// Why a save wasn't restored. If several of these apply, it's the first.
+pub type RestoreError = damaged | other_cartridge | device_refused
+
+RestoreError is Shown {
+  fn text(self) -> Text {
+    match self {
+      :damaged => "the bytes aren't a whole, undamaged save of a known version"
+      :other_cartridge => "the save was made with another cartridge"
+      :device_refused => "a device refused its part of the save"
+    }
   }
 }
 
@@ -118,7 +135,9 @@ pub fn Bus.new(cartridge: [u8], take keypad: Keys, take display: Screen) -> Bus<
   memory.grow_to(rom_start, open_bus)
   memory.extend(cartridge)
   rom_size = cartridge.size
-  Bus { pages: power_on_pages(rom_size), memory, tail: [], rom_size, bank: 0, keypad, display }
+  pages = power_on_pages(rom_size)
+  fingerprint = Fingerprint.of_cartridge(cartridge)
+  Bus { pages, memory, tail: [], rom_size, fingerprint, bank: 0, keypad, display }
 }
 
 // Makes the same bus as `new`, but keeps the cartridge in the list that it came in. That halves the
@@ -140,6 +159,8 @@ pub fn Bus.from_list(
     return Bus.new(cartridge, keypad, display)
   }
 
+  fingerprint = Fingerprint.of_cartridge(cartridge)
+
   // Move the cartridge up to make room before it, and save what falls off the end. Growing the list
   // would be simpler, but then it may be copied or lose its huge pages, which slows its reads.
   var memory = take cartridge
@@ -149,7 +170,8 @@ pub fn Bus.from_list(
   memory.copy_items(0, rom_start, moved)
   memory[..ram_size].fill(0)
   memory[blank_start..rom_start].fill(open_bus)
-  Bus { pages: power_on_pages(rom_size), memory, tail, rom_size, bank: 0, keypad, display }
+  pages = power_on_pages(rom_size)
+  Bus { pages, memory, tail, rom_size, fingerprint, bank: 0, keypad, display }
 }
 
 // Reads a byte as the processor would. Unmapped addresses, and whatever a window shows beyond the
@@ -187,6 +209,32 @@ pub inline fn Bus.write(edit self, address: u16, value: u8) {
   } else {
     @write_register(address, value)
   }
+}
+
+// Returns RAM, the bank number and the devices' state as bytes, for `restore`. They identify the
+// cartridge, but don't hold it.
+pub fn Bus.save<Keys: Savable, Screen: Savable>(self) -> List<u8> {
+  layout.encode(Contents {
+    cartridge: @fingerprint,
+    bank: @bank,
+    ram: @memory[..ram_size],
+    keypad: @keypad.save(),
+    display: @display.save(),
+  })
+}
+
+// Puts back all that a save holds. It may come from any bus with an equal cartridge. If it fails,
+// nothing has changed.
+pub fn Bus.restore<Keys: Savable, Screen: Savable>(edit self, save: [u8]) fails RestoreError {
+  saved = layout.decode(save) else fail :damaged
+  if saved.cartridge != @fingerprint { fail :other_cartridge }
+  keypad_state = @keypad.decode(saved.keypad) else fail :device_refused
+  display_state = @display.decode(saved.display) else fail :device_refused
+
+  @memory[..ram_size].copy_from(saved.ram)
+  @select_bank(saved.bank)
+  @keypad.restore(keypad_state)
+  @display.restore(display_state)
 }
 
 // Returns an address's place in `memory`, which is out of range if it has none.

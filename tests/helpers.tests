@@ -25,9 +25,18 @@ pub fn recording_bus(cartridge: [u8]) -> RecordingBus {
 pub type Constructor = new | from_list
 
 pub fn Constructor.make_bus(self, cartridge: [u8]) -> RecordingBus {
+  @make_bus_with(cartridge, Recorder {}, Recorder {})
+}
+
+pub fn Constructor.make_bus_with<Keys: Device, Screen: Device>(
+  self,
+  cartridge: [u8],
+  take keypad: Keys,
+  take display: Screen,
+) -> Bus<Keys, Screen> {
   match self {
-    :new => Bus.new(cartridge, Recorder {}, Recorder {})
-    :from_list => Bus.from_list(cartridge, Recorder {}, Recorder {})
+    :new => Bus.new(cartridge, keypad, display)
+    :from_list => Bus.from_list(cartridge, keypad, display)
   }
 }
 

@@ -1,0 +1,171 @@
+// Saves and restores a bus that has the supplied devices.
+import crc
+import phrasebus { Bus, RestoreError }
+import phrasebus/display { Display }
+import phrasebus/keypad { Full, Keypad }
+import ./helpers { Constructor, made_up_cartridge }
+
+type Phrasebook = Bus<Keypad, Display>
+
+const megabyte: List<u8> = made_up_cartridge(1 << 20)
+
+fn new_bus(cartridge: [u8], constructor: Constructor = :new) -> Phrasebook {
+  constructor.make_bus_with(cartridge, Keypad.new(), Display.new())
+}
+
+fn write_all(edit bus: Phrasebook, writes: [(u16, u8)]) {
+  for (address, value) in writes { bus.write(address, value) }
+}
+
+fn read_all(edit bus: Phrasebook, addresses: [u16]) -> List<u8> {
+  addresses.map(address => bus.read(address))
+}
+
+// Has something to save in RAM, the bank number and both devices.
+fn bus_in_use(constructor: Constructor = :new) -> Phrasebook {
+  var bus = new_bus(megabyte, constructor)
+  write_all(edit bus, [(0x0010, 0x5a), (0x5fff, 0xa5), (0x7000, 0x3f)])
+  write_all(edit bus, [(0x7201, 0x48), (0x7201, 0x69)])
+  for key in 0x61..=0x63 { bus.keypad.press(u8(key)) }
+  expect bus.read(0x7101) == 0x61
+  bus
+}
+
+fn expect_answers_of_bus_in_use(edit bus: Phrasebook) {
+  expect read_all(edit bus, [0x4010, 0x1fff, 0x0011]) == [0x5a, 0xa5, 0]
+  expect read_all(edit bus, [0x7000, 0x7001, 0x8000, 0xbfff, 0xc001]) == [0x3f, 0, 0x50, 0x94, 1]
+  expect read_all(edit bus, [0x7200, 0x7100, 0x7101, 0x7101, 0x7101]) == [2, 2, 0x62, 0x63, 0]
+  expect bus.display.line(0) == "Hi" + " ".repeat(30)
+  expect bus.display.line(1) == " ".repeat(32)
+}
+
+fn expect_refusal(edit bus: Phrasebook, bytes: [u8], reason: RestoreError) {
+  before = bus.save()
+  bus.restore(bytes) catch e {
+    expect e == reason
+    expect bus.save() == before
+    return
+  }
+
+  panic("the bytes were restored")
+}
+
+test "saving changes nothing, and a bus that was made either way picks up from the save" {
+  var bus = bus_in_use(each(Constructor.all)), other = new_bus(megabyte, each(Constructor.all))
+  save = bus.save()
+  expect bus.save() == save and save.size <= 8400
+  expect_answers_of_bus_in_use(edit bus)
+  other.restore(save)
+  expect_answers_of_bus_in_use(edit other)
+}
+
+test "a restore undoes all that came after the save, as often as it's asked to" {
+  var bus = bus_in_use(each(Constructor.all))
+  save = bus.save()
+  write_all(edit bus, [(0x0010, 0), (0x0011, 0x77), (0x7000, 2), (0x7202, 0)])
+  bus.keypad.press(0x7a)
+  expect bus.read(0x8000) == 0x8a
+  for _ in 0..2 {
+    bus.restore(save)
+    expect_answers_of_bus_in_use(edit bus)
+  }
+}
+
+test "a full keypad and a missing bank are saved, whatever led to them" {
+  var wrapped = new_bus(megabyte), direct = new_bus(megabyte, each(Constructor.all))
+  for key in 0x01..=0x10 { wrapped.keypad.press(u8(key)) }
+  for _ in 0..5 { _ = wrapped.read(0x7101) }
+  for key in 0x11..=0x15 { wrapped.keypad.press(u8(key)) }
+  for key in 0x06..=0x15 { direct.keypad.press(u8(key)) }
+  writes: List<(u16, u8)> = [(0x7000, 0x34), (0x7001, 0x12), (0x7200, 0x3f)]
+  write_all(edit wrapped, writes)
+  write_all(edit direct, writes)
+  save = wrapped.save()
+  expect save == direct.save() and save.size <= 8400
+
+  var bus = bus_in_use()
+  bus.restore(save)
+  expect bus.keypad.press(0xff) fails Full {}
+  expect read_all(edit bus, [0x7000, 0x7001, 0x8000, 0x0010, 0x7200]) == [0x34, 0x12, 0xff, 0, 0x3f]
+  for key in 0x06..=0x15 { expect bus.read(0x7101) == key }
+  expect bus.read(0x7101) == 0
+}
+
+test "a save that's cut short, lengthened or changed in one byte is refused as damaged" {
+  save = bus_in_use().save()
+  var bus = new_bus(megabyte)
+  for size in 0..save.size { expect_refusal(edit bus, save[..size], :damaged) }
+  expect_refusal(edit bus, save + [0], :damaged)
+  for at in 0..save.size { expect_refusal(edit bus, inverted(save, at), :damaged) }
+}
+
+fn inverted(bytes: [u8], at: Int) -> List<u8> {
+  var changed = copy bytes
+  changed[at] = ~changed[at]
+  changed
+}
+
+test "a save is refused with any other cartridge, though damage is reported first" {
+  save = bus_in_use().save()
+  for cartridge in [
+    inverted(megabyte, 0xf_ffff),
+    inverted(megabyte, 0x8_0000),
+    megabyte + [0xff],
+    [],
+  ] {
+    var bus = new_bus(cartridge, each(Constructor.all))
+    expect_refusal(edit bus, save, :other_cartridge)
+    expect read_all(edit bus, [0x0010, 0x7000]) == [0, 0]
+    expect_refusal(edit bus, save[..save.size - 1], :damaged)
+  }
+}
+
+test "a bus with an empty cartridge can be saved and restored" {
+  var bus = new_bus([]), other = new_bus([], each(Constructor.all))
+  bus.write(0x2000, 1)
+  other.restore(bus.save())
+  expect read_all(edit other, [0x0000, 0x8000, 0xc000]) == [1, 0xff, 0xff]
+}
+
+// Follows README.md's layout, with RAM full of 7s, bank 1, and any bytes for the devices.
+fn hand_made_save(cartridge: [u8], keys: [u8], screen: [u8]) -> List<u8> {
+  var save = concat(["PHRSBUS", [1]])
+  for size in [keys.size, screen.size, cartridge.size] { save.put_le64(u64(size)) }
+  save.put_le64(crc.crc64(0, cartridge))
+  save.put_le16(1)
+  save.grow_by(0x2000, 7)
+  save.extend(keys + screen)
+  save.put_le64(crc.crc64(0, save))
+  save
+}
+
+test "a save that's made by hand is restored, and then saved just as it was" {
+  save = hand_made_save(megabyte, [1; 16], [63; 65])
+  var bus = bus_in_use(each(Constructor.all))
+  bus.restore(save)
+  expect bus.save() == save
+  expect read_all(edit bus, [0x1fff, 0x7000, 0x7100, 0x7200]) == [7, 1, 16, 63]
+}
+
+test "an impossible state is refused, though another cartridge is reported first" {
+  var bus = bus_in_use(), other = new_bus([])
+  for save in [
+    hand_made_save(megabyte, [1; 16], [64; 65]),
+    hand_made_save(megabyte, [1; 16], [63; 64]),
+    hand_made_save(megabyte, [1; 17], [63; 65]),
+    hand_made_save(megabyte, [1, 0], [63; 65]),
+  ] {
+    expect_refusal(edit bus, save, :device_refused)
+    expect_refusal(edit other, save, :other_cartridge)
+  }
+
+  expect_answers_of_bus_in_use(edit bus)
+}
+
+test "each reason has a plain message" {
+  expect RestoreError.all.map(reason => "{reason}") == [
+    "the bytes aren't a whole, undamaged save of a known version",
+    "the save was made with another cartridge",
+    "a device refused its part of the save",
+  ]
+}
