@@ -1,4 +1,4 @@
-import phrasebus { Bus, Device }
+import phrasebus { Bus, Device, Savable }
 
 pub type Access = read(u8) | write(u8, u8)
 
@@ -14,6 +14,15 @@ pub Recorder is Device {
   }
 
   fn write(edit self, register: u8, value: u8) { @log.push(:write(register, value)) }
+}
+
+// It saves nothing, so its log carries on through a restore.
+pub Recorder is Savable {
+  fn save(self) -> List<u8> { [] }
+
+  fn decode(self, _bytes: [u8]) -> Bool? { true }
+
+  fn restore(edit self, take _state: Bool) {}
 }
 
 pub type RecordingBus = Bus<Recorder, Recorder>

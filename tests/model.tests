@@ -34,6 +34,15 @@ fn PlainBus.write(edit self, address: Int, value: u8) {
   }
 }
 
+type PlainSave { ram: Map<Int, u8>, bank: Int }
+
+fn PlainBus.save(self) -> PlainSave { PlainSave { ram: @ram, bank: @bank } }
+
+fn PlainBus.restore(edit self, save: PlainSave) {
+  @ram = save.ram
+  @bank = save.bank
+}
+
 type Page = Int where 0 <= it < 16
 type Nudge = Int where -2 <= it <= 1
 type RegisterBlock = Int where 0 <= it < 4
@@ -50,7 +59,7 @@ fn Place.address(self) -> u16 {
 }
 
 type NearbyBank = u8 where it <= 4
-type Step = read(Place) | write(Place, u8) | switch(NearbyBank)
+type Step = read(Place) | write(Place, u8) | switch(NearbyBank) | save | restore(u8)
 
 const longest_cartridge: List<u8> = made_up_cartridge(0x4_ffff)
 
@@ -65,9 +74,11 @@ test "so does one that reuses a large list, near its end" (extra: u16, steps: Li
   compare(Constructor.from_list.make_bus(cartridge), cartridge, 15, steps)
 }
 
-// Takes the steps on both versions. A `switch` counts its bank from `first_bank`.
+// Takes the steps on both versions. A `switch` counts its bank from `first_bank`, and a `restore`
+// chooses among the saves so far.
 fn compare(take bus: RecordingBus, cartridge: [u8], first_bank: u8, steps: [Step]) {
   var plain = PlainBus { cartridge }
+  var saves: List<(List<u8>, PlainSave)> = [(bus.save(), plain.save())]
   for step in steps {
     match step {
       :read(place) => expect bus.read(place.address()) == plain.read(place.address())
@@ -78,6 +89,12 @@ fn compare(take bus: RecordingBus, cartridge: [u8], first_bank: u8, steps: [Step
       :switch(bank) => {
         bus.write(0x7000, first_bank + bank)
         plain.write(0x7000, first_bank + bank)
+      }
+      :save => saves.push((bus.save(), plain.save()))
+      :restore(choice) => {
+        (save, plain_save) = saves[choice % saves.size]
+        bus.restore(save)
+        plain.restore(plain_save)
       }
     }
 
