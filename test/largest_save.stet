@@ -1,0 +1,66 @@
+// Saves and restores a bus with a cartridge of 1 MiB and one of 1 GiB, and times 10,000 of each.
+import phrasebus { Bus }
+import phrasebus/display { Display }
+import phrasebus/keypad { Keypad }
+import /bench/sweep { Constructor }
+
+type Phrasebook = Bus<Keypad, Display>
+
+const repeats = 10_000
+const time_limit = 1s
+
+// The cartridge is all zeros but for its last byte.
+fn new_bus(constructor: Constructor, size: Size, last_byte: u8) -> Phrasebook {
+  var cartridge = List.filled(size, u8(0))
+  cartridge[size - 1] = last_byte
+  constructor.make_bus(cartridge)
+}
+
+fn select_bank(edit bus: Phrasebook, bank: Int) {
+  bus.write(0x7000, u8(bank % 256))
+  bus.write(0x7001, u8(bank / 256))
+}
+
+fn check(holds: Bool, problem: Str) {
+  if not holds { panic("{problem}") }
+}
+
+// Returns a save that has the last bank selected.
+fn save_and_restore(constructor: Constructor, size: Size) -> List<u8> {
+  var bus = new_bus(constructor, size, 0x42)
+  select_bank(edit bus, size / 0x4000 - 1)
+  save = bus.save()
+  check(save.size <= 8400, "the save is too large")
+  bus.write(if bus.bank > 0xff { 0x7001 } else { 0x7000 }, 0)
+  check(bus.read(0xbfff) == 0, "the bank wasn't switched")
+  bus.restore(save)
+  check(bus.read(0xbfff) == 0x42, "the bank wasn't restored")
+
+  start = Clock.monotonic()
+  for frame in 0..repeats {
+    bus.write(0x0000, u8.wrap(frame))
+    latest = bus.save()
+    bus.write(0x0000, u8.wrap(frame + 1))
+    bus.restore(latest)
+    check(bus.read(0x0000) == u8.wrap(frame), "RAM wasn't restored")
+  }
+
+  elapsed = Clock.monotonic() - start
+  Console.print("{size >> 20} MiB, by Bus.{constructor.name}: {elapsed.ms()} ms")
+  check(elapsed < time_limit, "saving and restoring took too long")
+  save
+}
+
+fn is_for_other_cartridge(take bus: Phrasebook, save: [u8]) -> Bool {
+  bus.restore(save) catch reason { return reason == :other_cartridge }
+  false
+}
+
+fn main() {
+  for size in [1 << 20, 1 << 30] {
+    save = save_and_restore(:new, size)
+    check(save_and_restore(:from_list, size) == save, "the two kinds of bus gave different saves")
+    other = new_bus(:from_list, size, 0x43)
+    check(is_for_other_cartridge(other, save), "another last byte wasn't noticed")
+  }
+}
