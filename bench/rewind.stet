@@ -1,8 +1,9 @@
 // Saves and restores a bus with a cartridge of 1 MiB and one of 1 GiB, and times 10,000 of each.
+// test/largest_save.sh builds and runs it.
 import phrasebus { Bus }
 import phrasebus/display { Display }
 import phrasebus/keypad { Keypad }
-import /bench/sweep { Constructor }
+import ./sweep { Constructor }
 
 type Phrasebook = Bus<Keypad, Display>
 

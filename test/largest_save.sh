@@ -1,0 +1,8 @@
+#!/bin/sh
+# Runs bench/rewind.stet in an optimized build. As a script of its own it wouldn't be optimized, and
+# its checksums would take some seventy times as long.
+set -eu
+
+mkdir -p tmp
+stet build bench/rewind.stet -o tmp/rewind
+tmp/rewind
