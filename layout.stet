@@ -26,6 +26,8 @@ const fixed_size = devices_at + checksum_size
 pub data Fingerprint { size: u64, checksum: u64 }
 
 pub fn Fingerprint.of_cartridge(cartridge: [u8]) -> Fingerprint {
+  claim result.size == cartridge.size and result.checksum == crc.crc64_of(0, cartridge)
+
   Fingerprint { size: u64(cartridge.size), checksum: crc.crc64(0, cartridge) }
 }
 
@@ -33,6 +35,8 @@ pub data Contents { cartridge: Fingerprint, bank: u16, ram: [u8], keypad: [u8], 
   where ram.size == ram_size
 
 pub fn encode(contents: Contents) -> List<u8> {
+  claim is_whole(result) and holds(result, contents)
+
   var save = List<u8>()
   save.reserve_exact(fixed_size + contents.keypad.size + contents.display.size)
   save.extend(mark)
@@ -50,6 +54,9 @@ pub fn encode(contents: Contents) -> List<u8> {
 
 // Returns none unless the bytes are a whole, undamaged save of this version.
 pub fn decode(save: [u8]) -> Contents? {
+  claim (result is not none) == is_whole(save)
+  claim if result is some(contents) { holds(save, contents) }
+
   if save.size < fixed_size or not save.starts_with(mark) { return none }
 
   // The sizes have to add up, so that a save can't be cut short or lengthened even where the
@@ -72,4 +79,46 @@ pub fn decode(save: [u8]) -> Contents? {
     keypad: save[devices_at..display_at],
     display: save[display_at..checksum_at],
   }
+}
+
+// These two repeat README.md's table, with its numbers.
+
+pub spec fn is_whole(save: [u8]) -> Bool {
+  save.size >= 8242
+    and save[..8] == ['P', 'H', 'R', 'S', 'B', 'U', 'S', 1]
+    and save.size == 8242 + Int(save.load_le64(8)) + Int(save.load_le64(16))
+    and save.load_le64(save.size - 8) == crc.crc64_of(0, save[..save.size - 8])
+}
+
+pub spec fn holds(save: [u8], contents: Contents) -> Bool {
+  display_at = 8234 + contents.keypad.size
+  save.size == 8242 + contents.keypad.size + contents.display.size
+    and save.load_le64(8) == contents.keypad.size
+    and save.load_le64(24) == contents.cartridge.size
+    and save.load_le64(32) == contents.cartridge.checksum
+    and save.load_le16(40) == contents.bank
+    and save[42..8234] == contents.ram
+    and save[8234..display_at] == contents.keypad
+    and save[display_at..save.size - 8] == contents.display
+}
+
+pub proof fn changed_byte_shows(save: [u8], at: Size, byte: u8) {
+  require is_whole(save), at < save.size, byte != save[at]
+  claim not is_whole(save.with_item_at(at, byte))
+
+  changed = save.with_item_at(at, byte)
+  end = save.size - 8
+  loads_same(save, end, changed, end)
+  if at < end {
+    prove changed[..end] == save[..end].with_item_at(at, byte)
+    crc.crc64_shows_change(0, save[..end], at, byte)
+  } else {
+    prove changed[..end] == save[..end]
+  }
+}
+
+// So a save that's cut short isn't whole, and nor is one that's lengthened.
+pub proof fn changed_length_shows(shorter: [u8], longer: [u8]) {
+  require shorter.size < longer.size, longer[..shorter.size] == shorter
+  claim not (is_whole(shorter) and is_whole(longer))
 }
