@@ -12,6 +12,7 @@
 
 pub module
 
+import crc
 import ./layout { Contents, Fingerprint }
 
 must not panic
@@ -89,6 +90,8 @@ pub type Bus<Keys: Device, Screen: Device> {
   pub display: Screen,
 } where memory.size >= rom_start
   claim @rom_size == @memory.size - rom_start + @tail.size
+  claim @fingerprint.size == @rom_size
+  claim @fingerprint.checksum == crc.crc64_of(0, @memory[rom_start..] + @tail)
   claim every at in blank_start..rom_start { @memory[at] == 0xff }
   claim every index in 0..page_count { follows_map(@pages[index], index, @bank, @rom_size) }
 
@@ -226,6 +229,10 @@ pub fn Bus.save<Keys: Savable, Screen: Savable>(self) -> List<u8> {
 // Puts back all that a save holds. It may come from any bus with an equal cartridge. If it fails,
 // nothing has changed.
 pub fn Bus.restore<Keys: Savable, Screen: Savable>(edit self, save: [u8]) fails RestoreError {
+  claim (fails :damaged) == not layout.is_whole(save)
+  claim if fails { identical(self, old self) }
+  claim @rom() == (old self).rom()
+
   saved = layout.decode(save) else fail :damaged
   if saved.cartridge != @fingerprint { fail :other_cartridge }
   keypad_state = @keypad.decode(saved.keypad) else fail :device_refused

@@ -1,7 +1,9 @@
 // Claims that depend on which devices a bus has. Users of the package can't import this file.
+import crc
 import ./display { Display }
 import ./keypad { Keypad }
-import ./phrasebus { Bus, Device }
+import ./layout
+import ./phrasebus { Bus, Device, RestoreError, Savable }
 
 // Something that an emulator does with its bus. A bank switch is a write. These hold plain numbers,
 // since a narrower type would hide from the claims below some values that a caller can pass.
@@ -194,4 +196,167 @@ pub fn scribble_then_fetch(cartridge: [u8], is_reused: Bool, steps: [Step], at: 
   bus.write(0x7000, u8(bank % 256))
   bus.write(0x7001, u8(bank / 256))
   bus.read(u16(0x8000 + at % 0x4000))
+}
+
+// With the simulated devices, saving ends and can't crash, and a save is small.
+pub fn save_any(bus: Bus<Keypad, Display>) -> List<u8> {
+  claim terminates
+  claim never panics
+  claim result.size <= 8400
+
+  bus.save()
+}
+
+// So does restoring, whatever the bytes are. Returns why they were refused, if they were.
+pub fn restore_any(edit bus: Bus<Keypad, Display>, bytes: [u8]) -> RestoreError? {
+  claim terminates
+  claim never panics
+  claim result == first_reason(bytes, (old bus).rom())
+  claim if result is not none { identical(bus, old bus) }
+  claim bus.rom() == (old bus).rom()
+
+  bus.restore(bytes) catch reason { return reason }
+  none
+}
+
+spec fn first_reason(save: [u8], rom: [u8]) -> RestoreError? {
+  if not layout.is_whole(save) { return :damaged }
+  if save.load_le64(24) != rom.size or save.load_le64(32) != crc.crc64_of(0, rom) {
+    return :other_cartridge
+  }
+
+  keys = save[8234..8234 + Int(save.load_le64(8))]
+  screen = save[8234 + keys.size..save.size - 8]
+  is_possible = keys.size <= 16 and not keys.has(0) and screen.size == 65 and screen[64] < 64
+  if is_possible { none } else { :device_refused }
+}
+
+// Two buses can be in the same state though they were made in different ways, or their keys lie at
+// different places in the ring.
+spec fn is_same_state(a: Bus<Keypad, Display>, b: Bus<Keypad, Display>) -> Bool {
+  a.rom() == b.rom()
+    and a.ram() == b.ram()
+    and a.bank == b.bank
+    and a.keypad.keys() == b.keypad.keys()
+    and a.display == b.display
+}
+
+pub fn saves_match(a: Bus<Keypad, Display>, b: Bus<Keypad, Display>) -> Bool {
+  proved require is_same_state(a, b)
+  claim result
+
+  a.save() == b.save()
+}
+
+// Takes a step on two buses in the same state, and returns whether they gave the same answer.
+fn Step.run_both(self, edit a: Bus<Keypad, Display>, edit b: Bus<Keypad, Display>) -> Bool {
+  proved require is_same_state(a, b)
+  claim result and is_same_state(a, b)
+
+  match self {
+    :read(address) => a.read(address) == b.read(address)
+    :write(address, value) => {
+      a.write(address, value)
+      b.write(address, value)
+      true
+    }
+    :press(byte) => is_pressed(edit a.keypad, byte) == is_pressed(edit b.keypad, byte)
+  }
+}
+
+fn is_pressed(edit pad: Keypad, byte: u8) -> Bool {
+  pad.press(byte) catch _ { return false }
+  true
+}
+
+// Any bus with an equal cartridge takes a save, and then answers any steps as the saved bus does.
+pub fn restore_then_compare(
+  edit saved: Bus<Keypad, Display>,
+  edit restored: Bus<Keypad, Display>,
+  steps: [Step],
+) -> Bool {
+  proved require saved.rom() == restored.rom()
+  claim succeeds and result
+  claim is_same_state(saved, restored)
+
+  restored.restore(saved.save())
+  for step in steps {
+    invariant is_same_state(saved, restored)
+
+    if not step.run_both(edit saved, edit restored) { return false }
+  }
+
+  true
+}
+
+// A save that's changed in one byte is refused as damaged, by any bus.
+pub fn change_then_restore(
+  saved: Bus<Keypad, Display>,
+  edit bus: Bus<Keypad, Display>,
+  at: Size,
+  byte: u8,
+) {
+  claim if at < saved.save().size and byte != saved.save()[at] { fails :damaged }
+
+  var save = saved.save()
+  if at >= save.size or byte == save[at] { return }
+  proof layout.changed_byte_shows(save, at, byte)
+  save[at] = byte
+  bus.restore(save)
+}
+
+// So is one that's cut short or lengthened.
+pub fn resize_then_restore(
+  saved: Bus<Keypad, Display>,
+  edit bus: Bus<Keypad, Display>,
+  bytes: [u8],
+) {
+  spec save = saved.save()
+
+  proved require bytes != save and (save.starts_with(bytes) or bytes.starts_with(save))
+  claim fails :damaged
+
+  bus.restore(bytes)
+}
+
+// A save is refused if the cartridge has another size, or differs in just the byte at `at`.
+pub fn swap_cartridge_then_restore(
+  saved: Bus<Keypad, Display>,
+  edit bus: Bus<Keypad, Display>,
+  at: Size,
+) {
+  proved require bus.rom().size != saved.rom().size or differs_only_at(saved.rom(), bus.rom(), at)
+  claim fails :other_cartridge
+
+  prove bus.rom().size != saved.rom().size
+      or crc.crc64_of(0, bus.rom()) != crc.crc64_of(0, saved.rom()) by {
+    if bus.rom().size == saved.rom().size {
+      crc.crc64_shows_change(0, saved.rom(), at, bus.rom()[at])
+    }
+  }
+
+  bus.restore(saved.save())
+}
+
+spec fn differs_only_at(a: [u8], b: [u8], at: Size) -> Bool {
+  at < a.size and a.size == b.size and a[at] != b[at] and b == a.with_item_at(at, b[at])
+}
+
+// A witness saves its answer and not its log, and refuses any other number of bytes.
+Witness is Savable {
+  fn save(self) -> List<u8> { [@answer] }
+
+  fn decode(self, bytes: [u8]) -> u8? {
+    if bytes is [answer] { answer } else { none }
+  }
+
+  fn restore(edit self, take answer: u8) { @answer = answer }
+}
+
+// A restore isn't a register access, whether it succeeds or fails. Saving can't be one, since it
+// can't edit the bus.
+pub fn witness_restore(edit bus: Bus<Witness, Witness>, bytes: [u8]) {
+  claim bus.keypad.log == old bus.keypad.log and bus.display.log == old bus.display.log
+
+  bus.restore(bytes)
 }
