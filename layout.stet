@@ -106,15 +106,8 @@ pub proof fn changed_byte_shows(save: [u8], at: Size, byte: u8) {
   require is_whole(save), at < save.size, byte != save[at]
   claim not is_whole(save.with_item_at(at, byte))
 
-  changed = save.with_item_at(at, byte)
   end = save.size - 8
-  loads_same(save, end, changed, end)
-  if at < end {
-    prove changed[..end] == save[..end].with_item_at(at, byte)
-    crc.crc64_shows_change(0, save[..end], at, byte)
-  } else {
-    prove changed[..end] == save[..end]
-  }
+  if at < end { crc.crc64_shows_change(0, save[..end], at, byte) }
 }
 
 // So a save that's cut short isn't whole, and nor is one that's lengthened.

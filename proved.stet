@@ -328,11 +328,9 @@ pub fn swap_cartridge_then_restore(
   proved require bus.rom().size != saved.rom().size or differs_only_at(saved.rom(), bus.rom(), at)
   claim fails :other_cartridge
 
-  prove bus.rom().size != saved.rom().size
-      or crc.crc64_of(0, bus.rom()) != crc.crc64_of(0, saved.rom()) by {
-    if bus.rom().size == saved.rom().size {
-      crc.crc64_shows_change(0, saved.rom(), at, bus.rom()[at])
-    }
+  // One changed byte always changes a CRC, which isn't so of every checksum.
+  proof if bus.rom().size == saved.rom().size {
+    crc.crc64_shows_change(0, saved.rom(), at, bus.rom()[at])
   }
 
   bus.restore(saved.save())
