@@ -108,7 +108,7 @@ CartridgeTooLarge is Shown {
 pub type RestoreError = damaged | other_cartridge | device_refused
 
 RestoreError is Shown {
-  fn text(self) -> Text {
+  fn text(self) -> LogLine {
     match self {
       :damaged => "the bytes aren't a whole, undamaged save of a known version"
       :other_cartridge => "the save was made with another cartridge"
