@@ -47,6 +47,103 @@ demo/main.stet is a small phrasebook in three languages to start from. Build it 
 - The display has two rows of 32 cells. `line(row)` reads one as Latin-1, and `cells` has the bytes.
 - To use a keypad or a display of your own, give the bus any type that is a `phrasebus.Device`. The keypad gets all accesses to 7100–71FF, and the display those to 7200–72FF.
 
+## Saving and restoring
+`bus.save()` gives the machine's state as bytes, and `bus.restore(bytes)` puts it back. Storing them is up to you. This program prints "Run 1" the first time, "Run 2" the next, and so on.
+
+```stet
+import io
+import local/phrasebus { Bus }
+import local/phrasebus/display { Display }
+import local/phrasebus/keypad { Keypad }
+
+fn main() {
+  var bus = Bus.from_list(List.filled(1 << 20, u8(0)), Keypad.new(), Display.new())
+  if io.exists("machine.save") {
+    bus.restore(io.read("machine.save")) catch phrasebus.RestoreError(reason) {
+      Log.line("starting afresh, since {reason}")  // The bus is as it was.
+    }
+  }
+
+  bus.write(0x0010, bus.read(0x0010) +% 1)  // Count the runs in RAM.
+
+  frame = bus.save()  // Keep one of these for each frame,
+  bus.write(0x0010, 0)
+  bus.restore(frame)  // and restore it to rewind.
+
+  io.save("machine.save", bus.save())
+  Console.print("Run {bus.read(0x0010)}")
+}
+```
+
+- A save holds all of RAM, the bank number, the waiting keys, and the display's cells and cursor. It doesn't hold the cartridge. With the supplied devices it has 8,307 to 8,323 bytes.
+- Saving never fails and changes nothing. Machines with equal cartridges, in the same state, give identical bytes.
+- Any bus with an equal cartridge can restore a save, as often as you like. That replaces all that a save holds, so the keys that were waiting are gone.
+- Neither is a register access, so no device sees a read or a write.
+
+A restore that fails changes nothing. It fails with the first `phrasebus.RestoreError` that applies:
+
+| Reason | When |
+|-|-|
+| `:damaged` | The bytes aren't a whole, undamaged save, or their version is unknown |
+| `:other_cartridge` | It was saved with another cartridge |
+| `:device_refused` | A device refuses its part. The supplied ones refuse an impossible state, such as a cursor of 64, a waiting key of 0 or 17 keys |
+
+A save that's cut short, lengthened at its end or changed in one byte is always refused, and so is a cartridge that differs in size or in one byte. **Wider differences are left to a 64-bit checksum,** which misses about one accidental difference in 2^64. It's no defense against a save or a cartridge that was made to match on purpose.
+
+### A device that takes part
+Make your keypad or display a `phrasebus.Savable` too. The bus has both devices `decode` their parts before it has either `restore`, so if one refuses, neither has changed. A bus with a device that isn't `Savable` has no `save` or `restore`, and otherwise works the same.
+
+```stet
+import local/phrasebus { Bus, Device, Savable }
+import local/phrasebus/keypad { Keypad }
+
+// A display that's one lamp, with a brightness from 0 to 100.
+type Lamp { brightness: u8 }
+
+Lamp is Device {
+  fn read(edit self, _register: u8) -> u8 { @brightness }
+
+  fn write(edit self, _register: u8, value: u8) { @brightness = min(value, 100) }
+}
+
+Lamp is Savable {
+  // Give any number of bytes, and the same ones for the same state.
+  fn save(self) -> List<u8> { [@brightness] }
+
+  // Return what `restore` will need, in a type of your choice, or none to refuse the bytes.
+  fn decode(self, bytes: [u8]) -> u8? {
+    if bytes is [brightness] and brightness <= 100 { brightness } else { none }
+  }
+
+  fn restore(edit self, take brightness: u8) { @brightness = brightness }
+}
+
+fn main() {
+  var bus = Bus.new([], Keypad.new(), Lamp { brightness: 40 })
+  save = bus.save()
+  bus.write(0x7200, 0)
+  bus.restore(save)
+  Console.print("{bus.read(0x7200)}")  // This prints "40".
+}
+```
+
+### A save's layout
+Numbers are unsigned, with the low byte first. Both checksums are the CRC-64 that xz uses.
+
+| Offset | Bytes | What it holds |
+|-|-|-|
+| 0 | 7 | "PHRSBUS" in ASCII |
+| 7 | 1 | The version, which is 1 |
+| 8 | 8 | K, the size of the keypad's part |
+| 16 | 8 | D, the size of the display's part |
+| 24 | 8 | The cartridge's size |
+| 32 | 8 | The cartridge's checksum |
+| 40 | 2 | The bank number |
+| 42 | 8,192 | RAM |
+| 8,234 | K | The keypad's part. The supplied one gives its waiting keys, oldest first |
+| 8,234 + K | D | The display's part. The supplied one gives its 64 cells, and then its cursor |
+| 8,234 + K + D | 8 | The checksum of all the bytes before it |
+
 ## Speed
 An address's top three bits index a table of eight pages, and switching banks rewrites two of its entries. A read of memory is one addition and one range test, and is inlined in your code. The bus needs about 16 KiB beyond the cartridge.
 
@@ -62,9 +159,11 @@ bench/session.stet times an emulator's session over a 16 MiB cartridge, and says
 
 Registers and unmapped addresses take a slower path. So do the last 16 KiB of a cartridge of 256 KiB or more that was given to `Bus.from_list`, which take about twice as long to read.
 
+Making a bus reads the cartridge once for its checksum, which took about 0.1 s for 1 GiB. No save or restore reads it again. In bench/rewind.stet, 10,000 of each took 10 to 15 ms, with 1 MiB or 1 GiB. A build that isn't optimized, as from `stet run`, takes nearly a second for those, and several seconds for the checksum of 1 GiB.
+
 ## What's proved
 - A byte that's written to RAM reads back through every mirror until it's next written, whatever reads, other writes, bank switches and key presses come between. A byte that was never written reads as 0.
-- After any of those, selecting a cartridge byte's bank and reading the window gives that byte as it was supplied. No access changes ROM, and only a write to 7000 or 7001 changes the bank.
+- After any of those, selecting a cartridge byte's bank and reading the window gives that byte as it was supplied. No access changes ROM, and none changes the bank but a write to 7000 or 7001.
 - The fixed window shows bank 0. Unmapped addresses, and those beyond the cartridge's end, read as FF.
 - A cartridge is refused exactly when it's over 1 GiB. Otherwise the new bus has bank 0 selected, and its devices are as they were given.
 - An access to a device's addresses reaches that device exactly once before it returns, with the right register and value, and a read gives the device's answer. No other access reaches a device.
@@ -74,10 +173,18 @@ Registers and unmapped addresses take a slower path. So do the last 16 KiB of a 
 - `line` gives its row's 32 cells as Latin-1, with "�" for each control code. Nothing that's on the display can make it panic.
 - With the supplied keypad and display, a read, a write or a press of any byte always finishes, and never panics, allocates or frees.
 
+Of saving and restoring, with the supplied keypad and display:
+- Any bus with an equal cartridge restores a save. Any reads, writes and presses then give just what they'd have given on the bus that was saved, and leave the same on the display.
+- Saving, and restoring any bytes, always finish and never panic. A restore that fails changes nothing, and no restore changes the cartridge.
+- Buses with equal cartridges, RAM, bank numbers, waiting keys and displays give identical saves, of at most 8,400 bytes.
+- A restore fails exactly when, by the layout above, the mark, the sizes or the checksum is wrong, the cartridge's size or checksum differs, or a device's state is impossible. It gives the first of those reasons.
+- A save that's cut short, lengthened at its end or changed in one byte is refused as damaged. One whose cartridge differs in size or in one byte is refused for that.
+
 The claims on one call are beside its code, and those on several calls are in proved.stet.
 
 ### Where the proofs stop
-- "Exactly once" is proved with devices that log their calls, and the rest with the supplied ones. Nothing is proved about a device of your own, which could panic, allocate or never return.
+- "Exactly once", and that a restore is no register access, are proved with devices that log their calls, and the rest with the supplied ones. Nothing is proved about a device of your own, which could panic, allocate, never return or leave something out of its save.
+- "Never panics" doesn't cover running out of memory, and saving allocates.
 - That an access leaves the heap alone is checked by the compiler in this package's native build, and not in your program or in JavaScript.
 - An access is proved to finish, but not within any number of steps.
 
@@ -86,9 +193,12 @@ To check your own native program and devices, put `claim terminates`, `claim nev
 ## What's only tested
 - **Constant time.** test/constant_work.sh counts the work of reading and writing every address under four banks, and expects exactly the same count for small cartridges as for one of 256 MiB. That leaves out the cache, so scattered reads of a large cartridge still take longer.
 - **Speed.** test/hundred_million.stet gives each hundred million accesses 10 seconds, on a bus from each of `Bus.new` and `Bus.from_list`.
+- **The cost of saves.** test/largest_save.sh gives 10,000 saves and 10,000 restores one second, with 1 MiB and with 1 GiB, on a bus that's made each way.
+- **Saves with devices of your own.** tests/own_devices.tests tries parts of up to 128 KiB, and a refusal by either device.
+- **This page's examples.** test/readme.sh runs them, and the one that saves to a file twice.
 - **Memory.** tests/memory.tests counts the bytes that making a bus allocates. `Bus.from_list` gets 17 KiB for a cartridge of 256 KiB or more, and `Bus.new` gets that and one copy of the cartridge.
 
-Tests also compare the bus with a plain version on generated accesses and through the benchmark's session, compare the keypad with a plain list, and read every byte of a 1 GiB cartridge. The times and peak memory under Speed were measured by hand, and no test holds the bus to them.
+Tests also compare the bus with a plain version on generated accesses, saves and restores, and through the benchmark's session, compare the keypad with a plain list, and read every byte of a 1 GiB cartridge. The times and peak memory under Speed were measured by hand, and no test holds the bus to them.
 
 ## What's checked at run time
 A row for `line` has to be 0 or 1. Where the compiler can't prove that of your call, it's checked there, and a bad one panics.
