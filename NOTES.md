@@ -1,5 +1,11 @@
 # Notes
 
+## Open questions
+- What should a look show of a device, at 7100–72FF? It can't read a register to find out, since
+  that may take a key or move the cursor (rule 4). For now, a device shows only what it offers to.
+  The supplied ones show 7100, 7101, 7200 and 7201. They give none at 7202 and their unused
+  registers, which read as FF only because nothing answers. A device that offers nothing gives none.
+
 ## Rules that must always hold
 1. A byte that I write to RAM reads back through every mirror, and no other byte changes.
 2. I can reach every byte of my cartridge by selecting its bank.
@@ -27,6 +33,14 @@
     Otherwise saving and restoring take no longer with a larger one, and 10,000 of each take under
     a second.
 18. A device that can't be saved still works on a bus.
+19. With no bank named, any byte that a look gives is the one that a read of that address would give
+    just then.
+20. I can see every byte of my cartridge by naming its bank, and the selected bank stays as it was.
+    Naming a bank makes no difference outside 8000–BFFF.
+21. Outside the devices' registers, a look gives none exactly at an unmapped address, and where a
+    window lies beyond the cartridge's end.
+22. A look changes nothing, and isn't a register access. It works on any bus, whatever its devices.
+23. A look never fails, takes constant time and allocates nothing.
 
 ## Other rules
 - "The builder" in SPEC.md is this package's author. There's one fixed memory map, and callers don't
