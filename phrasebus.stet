@@ -214,6 +214,20 @@ pub inline fn Bus.write(edit self, address: u16, value: u8) {
   }
 }
 
+// Gives a debugger the byte that a read would give, and changes nothing. It's none at an unmapped
+// address, beyond the cartridge's end, and at a device's register. If a bank is named, the
+// switchable window shows that one instead of the selected one.
+pub fn Bus.look(self, address: u16, bank: u16? = none) -> u8? {
+  match address {
+    _ if address < mirrors_end => @memory[@locate(address)]
+    phrasebus.bank_low => u8(@bank & 0xff)
+    phrasebus.bank_high => u8(@bank >> 8)
+    _ if address >= fixed_window => @look_in_bank(0, address - fixed_window)
+    _ if address >= switchable_window => @look_in_bank(bank else @bank, address - switchable_window)
+    else => none
+  }
+}
+
 // Returns RAM, the bank number and the devices' state as bytes, for `restore`. They identify the
 // cartridge, but don't hold it.
 pub fn Bus.save<Keys: Savable, Screen: Savable>(self) -> List<u8> {
@@ -267,6 +281,12 @@ fn Bus.write_register(edit self, address: u16, value: u8) {
     _ if (address & 0xff00) == display_base => @display.write(u8(address & 0xff), value)
     else => {}
   }
+}
+
+// This skips the page table, which only knows the selected bank, and shows a missing one as FF.
+fn Bus.look_in_bank(self, bank: u16, offset: u16) -> u8? {
+  at = rom_start + Int(bank) * bank_size + offset
+  @memory.get(at) else @tail.get(at - @memory.size)
 }
 
 fn Bus.select_bank(edit self, bank: u16) {

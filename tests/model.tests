@@ -34,6 +34,17 @@ fn PlainBus.write(edit self, address: Int, value: u8) {
   }
 }
 
+fn PlainBus.look(self, address: Int, bank: Int) -> u8? {
+  match address {
+    0x0000..=0x5fff => @ram.get(address % 0x2000) else 0
+    0x7000 => u8(@bank % 256)
+    0x7001 => u8(@bank / 256)
+    0x8000..=0xbfff => @cartridge.get(bank * 0x4000 + address - 0x8000)
+    0xc000..=0xffff => @cartridge.get(address - 0xc000)
+    else => none
+  }
+}
+
 type PlainSave { ram: Map<Int, u8>, bank: Int }
 
 fn PlainBus.save(self) -> PlainSave { PlainSave { ram: @ram, bank: @bank } }
@@ -59,7 +70,15 @@ fn Place.address(self) -> u16 {
 }
 
 type NearbyBank = u8 where it <= 4
-type Step = read(Place) | write(Place, u8) | switch(NearbyBank) | save | restore(u8)
+
+type Step =
+  | read(Place)
+  | write(Place, u8)
+  | switch(NearbyBank)
+  | save
+  | restore(u8)
+  | look(Place)
+  | look_in(NearbyBank, Place)
 
 const longest_cartridge: List<u8> = made_up_cartridge(0x4_ffff)
 
@@ -74,8 +93,8 @@ test "so does one that reuses a large list, near its end" (extra: u16, steps: Li
   compare(Constructor.from_list.make_bus(cartridge), cartridge, 15, steps)
 }
 
-// Takes the steps on both versions. A `switch` counts its bank from `first_bank`, and a `restore`
-// chooses among the saves so far.
+// Takes the steps on both versions. A `switch` or a `look_in` counts its bank from `first_bank`,
+// and a `restore` chooses among the saves so far.
 fn compare(take bus: RecordingBus, cartridge: [u8], first_bank: u8, steps: [Step]) {
   var plain = PlainBus { cartridge }
   var saves: List<(List<u8>, PlainSave)> = [(bus.save(), plain.save())]
@@ -96,6 +115,11 @@ fn compare(take bus: RecordingBus, cartridge: [u8], first_bank: u8, steps: [Step
         bus.restore(save)
         plain.restore(plain_save)
       }
+      :look(place) => expect bus.look(place.address()) == plain.look(place.address(), plain.bank)
+      :look_in(nearby, place) => {
+        bank = u16(first_bank + nearby)
+        expect bus.look(place.address(), bank) == plain.look(place.address(), bank)
+      }
     }
 
     // Comparing after each step also checks the order of accesses to different devices.
@@ -105,6 +129,7 @@ fn compare(take bus: RecordingBus, cartridge: [u8], first_bank: u8, steps: [Step
 
   for page in 0..16 {
     for address in [page * 0x1000, page * 0x1000 + 0xfff] {
+      expect bus.look(u16(address)) == plain.look(address, plain.bank)
       expect bus.read(u16(address)) == plain.read(address)
     }
   }
