@@ -99,6 +99,14 @@ pub Display is Device {
       else => {}
     }
   }
+
+  fn look_at_register(self, register: u8) -> u8? {
+    match register {
+      display.cursor_register => u8(@cursor)
+      display.cell_register => @cells[@cursor]
+      else => none
+    }
+  }
 }
 
 // Its part of a save is the cells, and then the cursor.

@@ -90,6 +90,14 @@ pub Keypad is Device {
 
     if register == count_register { @waiting = 0 }
   }
+
+  fn look_at_register(self, register: u8) -> u8? {
+    match register {
+      keypad.count_register => u8(@waiting)
+      keypad.key_register => if @waiting == 0 { no_key } else { @ring[@oldest] }
+      else => none
+    }
+  }
 }
 
 // Its part of a save is the waiting keys, oldest first. Where they lie in the ring is left out,

@@ -81,6 +81,8 @@ test "the keypad agrees with a plain list" (steps: List<Step>) {
     }
 
     expect pad.waiting == keys.size
+    expect pad.look_at_register(0) == u8(keys.size)
+    expect pad.look_at_register(1) == (keys.first() else 0)
   }
 }
 

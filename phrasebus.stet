@@ -59,6 +59,10 @@ const min_reused_size = 16 * bank_size
 pub trait Device: Owned {
   read(edit self, register: u8) -> u8
   write(edit self, register: u8, value: u8)
+
+  // Gives `Bus.look` the byte that `read` would give just now, or none if there's nothing to show.
+  // It isn't an access, and a device may leave it out.
+  look_at_register(self, _register: u8) -> u8? { none }
 }
 
 // A device whose state can go in a save. Taking it back has two steps, and only the first can
@@ -215,13 +219,15 @@ pub inline fn Bus.write(edit self, address: u16, value: u8) {
 }
 
 // Gives a debugger the byte that a read would give, and changes nothing. It's none at an unmapped
-// address, beyond the cartridge's end, and at a device's register. If a bank is named, the
-// switchable window shows that one instead of the selected one.
+// address, beyond the cartridge's end, and where a device has nothing to show. If a bank is named,
+// the switchable window shows that one instead of the selected one.
 pub fn Bus.look(self, address: u16, bank: u16? = none) -> u8? {
   match address {
     _ if address < mirrors_end => @memory[@locate(address)]
     phrasebus.bank_low => u8(@bank & 0xff)
     phrasebus.bank_high => u8(@bank >> 8)
+    _ if (address & 0xff00) == keypad_base => @keypad.look_at_register(u8(address & 0xff))
+    _ if (address & 0xff00) == display_base => @display.look_at_register(u8(address & 0xff))
     _ if address >= fixed_window => @look_in_bank(0, address - fixed_window)
     _ if address >= switchable_window => @look_in_bank(bank else @bank, address - switchable_window)
     else => none

@@ -1,5 +1,5 @@
 // Looks at a bus as a debugger would.
-import phrasebus { Bus }
+import phrasebus { Bus, Device }
 import phrasebus/display { Display }
 import phrasebus/keypad { Keypad }
 import ./helpers { Constructor, made_up_cartridge }
@@ -88,4 +88,57 @@ test "naming each bank shows the whole cartridge, and then none" {
   for at in 0..18 * 0x4000 {
     expect bus.look(u16(0x8000 + at % 0x4000), bank: u16(at / 0x4000)) == cartridge.get(at)
   }
+}
+
+test "a look shows the supplied devices, and neither takes a key nor moves the cursor" {
+  var bus = each_bus(megabyte)
+  expect bus.look(0x7100) == 0 and bus.look(0x7101) == 0
+  bus.keypad.press('h')
+  bus.keypad.press('i')
+  bus.write(0x7200, 63)
+  bus.write(0x7201, 0xff)
+  bus.write(0x7200, 63)
+
+  save = bus.save()
+  for address in 0..=0xffff { _ = bus.look(u16(address)) }
+  expect bus.save() == save
+
+  shown: List<(u16, u8)> = [(0x7100, 2), (0x7101, 'h'), (0x7101, 'i'), (0x7200, 63), (0x7201, 0xff)]
+  for (address, byte) in shown {
+    expect bus.look(address) == byte and bus.look(address, bank: 0x40) == byte
+    expect bus.read(address) == byte
+  }
+}
+
+test "a look gives none at the supplied devices' registers that hold nothing" {
+  bus = each_bus([])
+  for register in 2..256 {
+    expect bus.look(u16(0x7100 + register)) is none and bus.look(u16(0x7200 + register)) is none
+  }
+}
+
+test "a device that offers nothing shows as none, and sees no access" {
+  bus = each(Constructor.all).make_bus(megabyte)
+  for address in 0x7100..=0x72ff { expect bus.look(u16(address)) is none }
+  expect bus.keypad.log.is_empty() and bus.display.log.is_empty()
+}
+
+// A user's device that shows its registers. It can't be copied or saved, and its own `look` mustn't
+// clash with a name of Device's.
+unique type Dial { setting: u8 }
+
+fn Dial.look(self, register: u8) -> u8 { @setting +% register }
+
+Dial is Device {
+  fn read(edit self, register: u8) -> u8 { @look(register) }
+
+  fn write(edit self, _register: u8, value: u8) { @setting = value }
+
+  fn look_at_register(self, register: u8) -> u8? { @look(register) }
+}
+
+test "a look shows what my own devices offer" {
+  bus = each(Constructor.all).make_bus_with([], Dial { setting: 0 }, Dial { setting: 5 })
+  expect bus.look(0x7100) == 0 and bus.look(0x71ff) == 0xff
+  expect bus.look(0x7200) == 5 and bus.look(0x72ff) == 4
 }
