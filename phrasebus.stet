@@ -222,6 +222,16 @@ pub inline fn Bus.write(edit self, address: u16, value: u8) {
 // address, beyond the cartridge's end, and where a device has nothing to show. If a bank is named,
 // the switchable window shows that one instead of the selected one.
 pub fn Bus.look(self, address: u16, bank: u16? = none) -> u8? {
+  claim match address {
+    0x0000..=0x5fff => result == @ram()[address % 0x2000]
+    0x7000 => result == u8(@bank % 256)
+    0x7001 => result == u8(@bank / 256)
+    0x7100..=0x72ff => true  // A device gives the answer.
+    0x8000..=0xbfff => result == @rom().get((bank else @bank) * 0x4000 + address - 0x8000)
+    0xc000..=0xffff => result == @rom().get(address - 0xc000)
+    else => result is none
+  }
+
   match address {
     _ if address < mirrors_end => @memory[@locate(address)]
     phrasebus.bank_low => u8(@bank & 0xff)
