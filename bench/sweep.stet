@@ -1,4 +1,4 @@
-// A load that makes the same accesses whatever the cartridge's size, for test/constant_work.sh.
+// Loads that make the same calls whatever the cartridge's size, for test/constant_work.sh.
 import phrasebus { Bus, bank_size }
 import phrasebus/display { Display }
 import phrasebus/keypad { Keypad }
@@ -29,4 +29,22 @@ pub fn sweep(constructor: Constructor, bank_count: u16, passes: u8) -> Int {
   }
 
   accesses
+}
+
+// Makes a bus. Each pass then looks at every address with no bank named, and naming each of the
+// four that `sweep` selects. Returns how many looks that took.
+pub fn look_around(constructor: Constructor, bank_count: u16, passes: u8) -> Int {
+  bus = constructor.make_bus(List.filled(Int(bank_count) * bank_size, u8(1)))
+  banks: [u16?; 5] = [none, 0, bank_count / 2, bank_count - 1, bank_count]
+  var looks = 0
+  for _ in 0..passes {
+    for address in 0..=0xffff {
+      for bank in banks {
+        if bus.look(u16(address), bank) == 0xff { panic("this bus holds no FF") }
+        looks += 1
+      }
+    }
+  }
+
+  looks
 }

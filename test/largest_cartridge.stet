@@ -1,7 +1,9 @@
-// Reads every byte of the largest cartridge through the bus, and checks that one more is refused.
+// Reads every byte of the largest cartridge through the bus, looks at both ends of each bank, and
+// checks that one more byte is refused.
 import phrasebus { Bus }
 import phrasebus/display { Display }
 import phrasebus/keypad { Keypad }
+import /bench/sweep { Constructor }
 
 const gibibyte = 1 << 30
 
@@ -40,14 +42,42 @@ fn shows_every_byte(take bus: Bus<Keypad, Display>, bytes: [u8]) -> Bool {
   true
 }
 
+fn looks_show_every_bank(bus: Bus<Keypad, Display>, bytes: [u8]) -> Bool {
+  for bank in 0..0x1_0000 {
+    for offset in [0, 1, 2, 3, 0x3ffc, 0x3ffd, 0x3ffe, 0x3fff] {
+      if bus.look(u16(0x8000 + offset), bank: u16(bank)) != bytes[bank * 0x4000 + offset] {
+        Log.line("a look at byte {offset} of bank {bank} is wrong")
+        return false
+      }
+    }
+  }
+
+  true
+}
+
+fn finds_lone_last_byte(constructor: Constructor) -> Bool {
+  var cartridge = List.filled(gibibyte, u8(0))
+  cartridge[gibibyte - 1] = 0x42
+  bus = constructor.make_bus(cartridge)
+  bus.look(0xbfff, bank: 0xffff) == 0x42 and bus.look(0xbfff) == 0
+}
+
 fn main() -> u8 {
   if not is_refused(List.filled(gibibyte + 1, u8(0))) {
     Log.line("a cartridge of more than 1 GiB wasn't refused")
     return 1
   }
 
+  if not Constructor.all.all(finds_lone_last_byte) {
+    Log.line("a look at BFFF gave the wrong bank's last byte")
+    return 1
+  }
+
   bytes = made_up_cartridge(gibibyte)
-  if not shows_every_byte(Bus.new(bytes, Keypad.new(), Display.new()), bytes) { return 1 }
-  if not shows_every_byte(Bus.from_list(bytes, Keypad.new(), Display.new()), bytes) { return 1 }
+  for constructor in Constructor.all {
+    bus = constructor.make_bus(bytes)
+    if not looks_show_every_bank(bus, bytes) or not shows_every_byte(bus, bytes) { return 1 }
+  }
+
   0
 }
