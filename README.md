@@ -144,6 +144,44 @@ Numbers are unsigned, with the low byte first. Both checksums are the CRC-64 tha
 | 8,234 + K | D | The display's part. The supplied one gives its 64 cells, and then its cursor |
 | 8,234 + K + D | 8 | The checksum of all the bytes before it |
 
+## Looking at an address
+`bus.look(address)` is for a debugger. It gives the byte that a read would give just then, or none where there's no byte to show. It works on any bus, changes nothing, never fails, takes constant time and allocates nothing. This program prints one row of a memory view.
+
+```stet
+import local/phrasebus { Bus }
+import local/phrasebus/display { Display }
+import local/phrasebus/keypad { Keypad }
+
+fn main() {
+  var cartridge = List.filled(phrasebus.bank_size, u8(0))
+  cartridge.extend([0x48, 0x69, 0x00, 0xff])  // Bank 1 has just these bytes.
+  bus = Bus.from_list(cartridge, Keypad.new(), Display.new())
+
+  var row = "8000:"
+  for address in 0x8000..0x8008 {
+    shown = bus.look(u16(address), bank: 1)  // Leave the bank out to see the selected one.
+    row.add(if shown is some(byte) { " {byte.hex(2).upper_ascii()}" } else { " --" })
+  }
+
+  Console.print(row)  // This prints "8000: 48 69 00 FF -- -- -- --".
+}
+```
+
+| Addresses | A look |
+|-|-|
+| 0000–5FFF | The byte in RAM |
+| 7000, 7001 | The selected bank number's low and high byte |
+| 7100 | How many keys are waiting |
+| 7101 | The oldest key, which stays waiting, or 0 if no key is waiting |
+| 7200 | The display's cursor |
+| 7201 | The cell at the cursor, which doesn't move |
+| 8000–BFFF | The byte in the named bank, or else in the selected one. None beyond the cartridge's end |
+| C000–FFFF | The byte in bank 0. None beyond the cartridge's end |
+| Any other, including 7202 | None |
+
+- You can name any bank from 0000 to FFFF. That doesn't select it, and makes no difference outside 8000–BFFF.
+- A look isn't a register access, so no device sees a read. A device of your own gives none at all of its addresses, unless you add `fn look_at_register(self, register: u8) -> u8?` beside its `read` and `write`. That should give what `read` would, or none.
+
 ## Speed
 An address's top three bits index a table of eight pages, and switching banks rewrites two of its entries. A read of memory is one addition and one range test, and is inlined in your code. The bus needs about 16 KiB beyond the cartridge.
 
@@ -180,25 +218,34 @@ Of saving and restoring, with the supplied keypad and display:
 - A restore fails exactly when, by the layout above, the mark, the sizes or the checksum is wrong, the cartridge's size or checksum differs, or a device's state is impossible. It gives the first of those reasons.
 - A save that's cut short, lengthened at its end or changed in one byte is refused as damaged. One whose cartridge differs in size or in one byte is refused for that.
 
+Of looking, with the supplied keypad and display:
+- With no bank named, any byte that a look gives is the one that a read would give just then. Where it gives none, a read gives FF.
+- A look gives none exactly where its table above says so.
+- After any reads, writes and presses, naming a cartridge byte's bank shows that byte as it was supplied. Naming a bank makes no difference outside 8000–BFFF.
+- A look always finishes, and never panics, allocates or frees.
+
+The compiler doesn't let a look edit the bus, so the selected bank and the devices stay as they were.
+
 The claims on one call are beside its code, and those on several calls are in proved.stet.
 
 ### Where the proofs stop
-- "Exactly once", and that a restore is no register access, are proved with devices that log their calls, and the rest with the supplied ones. Nothing is proved about a device of your own, which could panic, allocate, never return or leave something out of its save.
+- "Exactly once", and that a restore is no register access, are proved with devices that log their calls, and the rest with the supplied ones. Nothing is proved about a device of your own, which could panic, allocate, never return, leave something out of its save or show a look the wrong byte.
 - "Never panics" doesn't cover running out of memory, and saving allocates.
-- That an access leaves the heap alone is checked by the compiler in this package's native build, and not in your program or in JavaScript.
-- An access is proved to finish, but not within any number of steps.
+- That an access or a look leaves the heap alone is checked by the compiler in this package's native build, and not in your program or in JavaScript.
+- An access or a look is proved to finish, but not within any number of steps.
 
 To check your own native program and devices, put `claim terminates`, `claim never panics` and `claim never allocates` on a function of yours that reads and writes the bus, and run `stet prove`.
 
 ## What's only tested
-- **Constant time.** test/constant_work.sh counts the work of reading and writing every address under four banks, and expects exactly the same count for small cartridges as for one of 256 MiB. That leaves out the cache, so scattered reads of a large cartridge still take longer.
+- **Constant time.** test/constant_work.sh counts the work of reading and writing every address under four banks, and of looking at them, and expects exactly the same count for small cartridges as for one of 256 MiB. That leaves out the cache, so scattered reads of a large cartridge still take longer.
 - **Speed.** test/hundred_million.stet gives each hundred million accesses 10 seconds, on a bus from each of `Bus.new` and `Bus.from_list`.
 - **The cost of saves.** test/largest_save.sh gives 10,000 saves and 10,000 restores one second, with 1 MiB and with 1 GiB, on a bus that's made each way.
 - **Saves with devices of your own.** tests/own_devices.tests tries parts of up to 128 KiB, and a refusal by either device.
+- **Looks with devices of your own.** tests/looks.tests tries one that shows its registers, and one that doesn't.
 - **This page's examples.** test/readme.sh runs them, and the one that saves to a file twice.
 - **Memory.** tests/memory.tests counts the bytes that making a bus allocates. `Bus.from_list` gets 17 KiB for a cartridge of 256 KiB or more, and `Bus.new` gets that and one copy of the cartridge.
 
-Tests also compare the bus with a plain version on generated accesses, saves and restores, and through the benchmark's session, compare the keypad with a plain list, and read every byte of a 1 GiB cartridge. The times and peak memory under Speed were measured by hand, and no test holds the bus to them.
+Tests also compare the bus with a plain version on generated accesses, looks, saves and restores, and through the benchmark's session, compare the keypad with a plain list, and read every byte of a 1 GiB cartridge and look into each of its banks. The times and peak memory under Speed were measured by hand, and no test holds the bus to them.
 
 ## What's checked at run time
 A row for `line` has to be 0 or 1. Where the compiler can't prove that of your call, it's checked there, and a bad one panics.

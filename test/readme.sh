@@ -23,3 +23,4 @@ check 2 "Run 2"
 echo "not a save" > machine.save
 check 2 "Run 1"
 check 3 "40"
+check 4 "8000: 48 69 00 FF -- -- -- --"
