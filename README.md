@@ -88,7 +88,7 @@ A restore that fails changes nothing. It fails with the first `phrasebus.Restore
 | `:other_cartridge` | It was saved with another cartridge |
 | `:device_refused` | A device refuses its part. The supplied ones refuse an impossible state, such as a cursor of 64, a waiting key of 0 or 17 keys |
 
-A save that's cut short, lengthened at its end or changed in one byte is always refused, and so is a cartridge that differs in size or in one byte. **Wider differences are left to a 64-bit checksum,** which misses about one accidental difference in 2^64. It's no defense against a save or a cartridge that was made to match on purpose.
+A save that's cut short, lengthened at its end or changed in one byte is always refused, and so is a cartridge that differs in size or in one byte. **Wider differences are left to a 64-bit checksum,** which misses about one accidental difference in 2^64. It's no defense against a save or a cartridge that was made to match on purpose. Nor can it tell apart cartridges of one size that each end in their own xz CRC-64, low byte first, so those take each other's saves.
 
 ### A device that takes part
 Make your keypad or display a `phrasebus.Savable` too. The bus has both devices `decode` their parts before it has either `restore`, so if one refuses, neither has changed. A bus with a device that isn't `Savable` has no `save` or `restore`, and otherwise works the same.
@@ -200,6 +200,7 @@ Registers and unmapped addresses take a slower path. So do the last 16 KiB of a 
 Making a bus reads the cartridge once for its checksum, which took about 0.1 s for 1 GiB. No save or restore reads it again. In bench/rewind.stet, 10,000 of each took 10 to 15 ms, with 1 MiB or 1 GiB. A build that isn't optimized, as from `stet run`, takes nearly a second for those, and several seconds for the checksum of 1 GiB.
 
 ## What's proved
+Of reads, writes and presses, with the supplied keypad and display:
 - A byte that's written to RAM reads back through every mirror until it's next written, whatever reads, other writes, bank switches and key presses come between. A byte that was never written reads as 0.
 - After any of those, selecting a cartridge byte's bank and reading the window gives that byte as it was supplied. No access changes ROM, and none changes the bank but a write to 7000 or 7001.
 - The fixed window shows bank 0. Unmapped addresses, and those beyond the cartridge's end, read as FF.
@@ -209,30 +210,30 @@ Making a bus reads the cartridge once for its checksum, which took about 0.1 s f
 - Pressing a key from 1 to 255 fails exactly when 16 are waiting, and then changes nothing. Pressing 0 always succeeds, and changes nothing.
 - The count at 7100 is exactly how many keys you can take from 7101 before it gives 0. They come out in the order that they were pressed.
 - `line` gives its row's 32 cells as Latin-1, with "�" for each control code. Nothing that's on the display can make it panic.
-- With the supplied keypad and display, a read, a write or a press of any byte always finishes, and never panics, allocates or frees.
+- A read, a write or a press of any byte always finishes, and never panics, allocates or frees.
 
 Of saving and restoring, with the supplied keypad and display:
 - Any bus with an equal cartridge restores a save. Any reads, writes and presses then give just what they'd have given on the bus that was saved, and leave the same on the display.
 - Saving, and restoring any bytes, always finish and never panic. A restore that fails changes nothing, and no restore changes the cartridge.
 - Buses with equal cartridges, RAM, bank numbers, waiting keys and displays give identical saves, of at most 8,400 bytes.
-- A restore fails exactly when, by the layout above, the mark, the sizes or the checksum is wrong, the cartridge's size or checksum differs, or a device's state is impossible. It gives the first of those reasons.
-- A save that's cut short, lengthened at its end or changed in one byte is refused as damaged. One whose cartridge differs in size or in one byte is refused for that.
+- A restore fails exactly when the save's mark, version, sizes or checksum is wrong, when the cartridge's size or checksum differs, or when a device's state is impossible. It gives the first of those reasons.
+- A save that's cut short, lengthened at its end or changed in one byte is refused as damaged. One whose cartridge differs in size or in just one byte is refused for that. Wider differences are left to the checksum, and aren't always caught.
 
 Of looking, with the supplied keypad and display:
 - With no bank named, any byte that a look gives is the one that a read would give just then. Where it gives none, a read gives FF.
 - A look gives none exactly where its table above says so.
 - After any reads, writes and presses, naming a cartridge byte's bank shows that byte as it was supplied. Naming a bank makes no difference outside 8000–BFFF.
 - A look always finishes, and never panics, allocates or frees.
-
-The compiler doesn't let a look edit the bus, so the selected bank and the devices stay as they were.
+- A look leaves the selected bank and the devices as they were, since the compiler doesn't let it edit the bus.
 
 The claims on one call are beside its code, and those on several calls are in proved.stet.
 
 ### Where the proofs stop
-- "Exactly once", and that a restore is no register access, are proved with devices that log their calls, and the rest with the supplied ones. Nothing is proved about a device of your own, which could panic, allocate, never return, leave something out of its save or show a look the wrong byte.
+- Nothing is proved about a device of your own. It could panic, allocate, never return or leave something out of its save. During a look, it could show the wrong byte, or change something outside the bus through a port.
+- Two rules are proved with stand-in devices that log their calls: that an access reaches its device exactly once, and that a restore isn't a register access.
 - "Never panics" doesn't cover running out of memory, and saving allocates.
-- That an access or a look leaves the heap alone is checked by the compiler in this package's native build, and not in your program or in JavaScript.
-- An access or a look is proved to finish, but not within any number of steps.
+- That an access, a press or a look never allocates or frees is checked by the compiler in this package's native build, and not in your program or in JavaScript.
+- An access, a press or a look is proved to finish, but not within any number of steps.
 
 To check your own native program and devices, put `claim terminates`, `claim never panics` and `claim never allocates` on a function of yours that reads and writes the bus, and run `stet prove`.
 
