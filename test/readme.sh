@@ -1,5 +1,5 @@
 #!/bin/sh
-# Runs README.md's examples. The second runs twice, so that it restores what an earlier run saved.
+# Runs README.md's examples. The second runs several times, to meet what an earlier run saved.
 set -eu
 
 rm -rf tmp/readme
@@ -11,16 +11,39 @@ awk '
 ' README.md
 cd tmp/readme
 
-# Takes an example's number, and what it should print.
+fail() { echo "$1" >&2; exit 1; }
+
+# Takes an example's name, and what it should print.
 check() {
-  printed=$(stet run "example$1.stet" | sed 's/ *$//')
-  [ "$printed" = "$2" ] || { echo "example $1 printed '$printed', and not '$2'" >&2; exit 1; }
+  stet run "$1.stet" > printed || fail "$1 failed"
+  printed=$(sed 's/ *$//' printed)
+  [ "$printed" = "$2" ] || fail "$1 printed '$printed', and not '$2'"
 }
 
-check 1 "Hi"
-check 2 "Run 1"
-check 2 "Run 2"
-echo "not a save" > machine.save
-check 2 "Run 1"
-check 3 "40"
-check 4 "8000: 48 69 00 FF -- -- -- --"
+# Takes an example's name, and the reason that it should give for refusing machine.save.
+check_refusal() {
+  cp machine.save before
+  status=0
+  stet run "$1.stet" > printed 2> logged || status=$?
+  cmp -s before machine.save || fail "$1 changed a file that it should refuse with '$2'"
+  [ "$status" -eq 1 ] || fail "$1 exited with $status, and not 1"
+  [ ! -s printed ] || fail "$1 carried on, and printed '$(cat printed)'"
+  grep -qF "$2" logged || fail "$1 logged '$(cat logged)', and not '$2'"
+}
+
+check example1 "Hi"
+
+sed 's/u8(0)/u8(1)/' example2.stet > other_cartridge.stet
+check example2 "Run 1"
+check example2 "Run 2"
+check example2 "Run 3"
+check_refusal other_cartridge "the save was made with another cartridge"
+check example2 "Run 4"
+
+printf "not a save" > machine.save
+check_refusal example2 "the bytes aren't a whole, undamaged save"
+rm machine.save
+check example2 "Run 1"
+
+check example3 "40"
+check example4 "8000: 48 69 00 FF -- -- -- --"
