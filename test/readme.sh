@@ -33,6 +33,17 @@ check_refusal() {
 
 check example1 "Hi"
 
+# Whatever the file holds, and whatever the reason, a refusal is a failure and writes no file.
+awk '
+  { print }
+  /^fn main/ {
+    print "  claim if Bus.restore failed _ { fails }"
+    print "  claim before io.save(_, _) { not Bus.restore failed _ }"
+    print "  claim never uses files except [files.read, io.save]"
+  }
+' example2.stet > with_claims.stet
+stet prove with_claims.stet main
+
 sed 's/u8(0)/u8(1)/' example2.stet > other_cartridge.stet
 check example2 "Run 1"
 check example2 "Run 2"
