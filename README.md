@@ -48,7 +48,7 @@ demo/main.stet is a small phrasebook in three languages to start from. Build it 
 - To use a keypad or a display of your own, give the bus any type that is a `phrasebus.Device`. The keypad gets all accesses to 7100–71FF, and the display those to 7200–72FF.
 
 ## Saving and restoring
-`bus.save()` gives the machine's state as bytes, and `bus.restore(bytes)` puts it back. Storing them is up to you. This program prints "Run 1" the first time, "Run 2" the next, and so on.
+`bus.save()` gives the machine's state as bytes, and `bus.restore(bytes)` puts it back. Storing them is up to you. This program prints "Run 1" the first time, "Run 2" the next, and so on. If its save is refused, it says why, exits with 1 and leaves the file as it was.
 
 ```stet
 import io
@@ -58,11 +58,10 @@ import local/phrasebus/keypad { Keypad }
 
 fn main() {
   var bus = Bus.from_list(List.filled(1 << 20, u8(0)), Keypad.new(), Display.new())
-  if io.exists("machine.save") {
-    bus.restore(io.read("machine.save")) catch phrasebus.RestoreError(reason) {
-      Log.line("starting afresh, since {reason}")  // The bus is as it was.
-    }
-  }
+
+  // If the save is refused, main logs why and fails here. Carrying on would save over the file,
+  // which may be a good save for another cartridge.
+  if io.exists("machine.save") { bus.restore(io.read("machine.save")) }
 
   bus.write(0x0010, bus.read(0x0010) +% 1)  // Count the runs in RAM.
 
@@ -243,7 +242,7 @@ To check your own native program and devices, put `claim terminates`, `claim nev
 - **The cost of saves.** test/largest_save.sh gives 10,000 saves and 10,000 restores one second, with 1 MiB and with 1 GiB, on a bus that's made each way.
 - **Saves with devices of your own.** tests/own_devices.tests tries parts of up to 128 KiB, and a refusal by either device.
 - **Looks with devices of your own.** tests/looks.tests tries one that shows its registers, and one that doesn't.
-- **This page's examples.** test/readme.sh runs them, and the one that saves to a file twice.
+- **This page's examples.** test/readme.sh runs them. It runs the one that saves to a file several times, with another cartridge and a damaged file too, and proves that it fails and saves nothing after any refusal.
 - **Memory.** tests/memory.tests counts the bytes that making a bus allocates. `Bus.from_list` gets 17 KiB for a cartridge of 256 KiB or more, and `Bus.new` gets that and one copy of the cartridge.
 
 Tests also compare the bus with a plain version on generated accesses, looks, saves and restores, and through the benchmark's session, compare the keypad with a plain list, and read every byte of a 1 GiB cartridge and look into each of its banks. The times and peak memory under Speed were measured by hand, and no test holds the bus to them.
