@@ -1,4 +1,6 @@
-import phrasebus { Bus, Device, Savable }
+import phrasebus { Bus, Device, RestoreError, Savable }
+import phrasebus/display { Display }
+import phrasebus/keypad { Keypad }
 
 pub type Access = read(u8) | write(u8, u8)
 
@@ -55,4 +57,31 @@ pub fn made_up_cartridge(size: Size) -> List<u8> { List.filled_by(size, at => u8
 pub fn select_bank(edit bus: RecordingBus, bank: Int) {
   bus.write(0x7000, u8(bank % 256))
   bus.write(0x7001, u8(bank / 256))
+}
+
+pub type Phrasebook = Bus<Keypad, Display>
+
+pub fn new_bus(cartridge: [u8], constructor: Constructor = :new) -> Phrasebook {
+  constructor.make_bus_with(cartridge, Keypad.new(), Display.new())
+}
+
+pub fn read_all(edit bus: Phrasebook, addresses: [u16]) -> List<u8> {
+  addresses.map(address => bus.read(address))
+}
+
+pub fn expect_refusal(edit bus: Phrasebook, bytes: [u8], reason: RestoreError) {
+  before = bus.save()
+  bus.restore(bytes) catch e {
+    expect e == reason
+    expect bus.save() == before
+    return
+  }
+
+  panic("the bytes were restored")
+}
+
+pub fn inverted(bytes: [u8], at: Int) -> List<u8> {
+  var changed = copy bytes
+  changed[at] = ~changed[at]
+  changed
 }

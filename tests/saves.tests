@@ -1,24 +1,15 @@
 // Saves and restores a bus that has the supplied devices.
 import crc
-import phrasebus { Bus, RestoreError }
-import phrasebus/display { Display }
-import phrasebus/keypad { Full, Keypad }
-import ./helpers { Constructor, made_up_cartridge }
-
-type Phrasebook = Bus<Keypad, Display>
+import phrasebus { RestoreError }
+import phrasebus/keypad { Full }
+import ./helpers {
+  Constructor, Phrasebook, expect_refusal, inverted, made_up_cartridge, new_bus, read_all,
+}
 
 const megabyte: List<u8> = made_up_cartridge(1 << 20)
 
-fn new_bus(cartridge: [u8], constructor: Constructor = :new) -> Phrasebook {
-  constructor.make_bus_with(cartridge, Keypad.new(), Display.new())
-}
-
 fn write_all(edit bus: Phrasebook, writes: [(u16, u8)]) {
   for (address, value) in writes { bus.write(address, value) }
-}
-
-fn read_all(edit bus: Phrasebook, addresses: [u16]) -> List<u8> {
-  addresses.map(address => bus.read(address))
 }
 
 // Has something to save in RAM, the bank number and both devices.
@@ -37,17 +28,6 @@ fn expect_answers_of_bus_in_use(edit bus: Phrasebook) {
   expect read_all(edit bus, [0x7200, 0x7100, 0x7101, 0x7101, 0x7101]) == [2, 2, 0x62, 0x63, 0]
   expect bus.display.line(0) == "Hi" + " ".repeat(30)
   expect bus.display.line(1) == " ".repeat(32)
-}
-
-fn expect_refusal(edit bus: Phrasebook, bytes: [u8], reason: RestoreError) {
-  before = bus.save()
-  bus.restore(bytes) catch e {
-    expect e == reason
-    expect bus.save() == before
-    return
-  }
-
-  panic("the bytes were restored")
 }
 
 test "saving changes nothing, and a bus that was made either way picks up from the save" {
@@ -97,12 +77,6 @@ test "a save that's cut short, lengthened or changed in one byte is refused as d
   for size in 0..save.size { expect_refusal(edit bus, save[..size], :damaged) }
   expect_refusal(edit bus, save + [0], :damaged)
   for at in 0..save.size { expect_refusal(edit bus, inverted(save, at), :damaged) }
-}
-
-fn inverted(bytes: [u8], at: Int) -> List<u8> {
-  var changed = copy bytes
-  changed[at] = ~changed[at]
-  changed
 }
 
 test "a save is refused with any other cartridge, though damage is reported first" {
