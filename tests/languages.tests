@@ -1,0 +1,73 @@
+// Moves saves between cartridges that carry their own checksums.
+import codec
+import crc
+import ./helpers { Constructor, expect_refusal, new_bus, read_all }
+
+const mebibyte = 1 << 20
+const french = "Bonjour"
+const german = "Guten Morgen"
+
+fn padded(bytes: [u8], size: Size, filler: u8 = 0) -> List<u8> {
+  bytes + List.filled(size - bytes.size, filler)
+}
+
+// The text, zeros, and then xz's CRC-64 of those.
+fn block(text: Str, size: Size) -> List<u8> {
+  var bytes = padded(text, size - 8)
+  bytes.put_le64(crc.crc64(0, bytes))
+  bytes
+}
+
+fn ending(bytes: [u8]) -> Text { codec.hex(bytes.last_items(8)) }
+
+test "the blocks end as the owner's do" {
+  expect ending(block(french, mebibyte)) == "4e314b3244bbe013"
+  expect ending(block(german, mebibyte)) == "b37acf986d78b70b"
+  expect ending(block(french, 24)) == "667d68fd77e7ea76"
+  expect ending(block(german, 24)) == "7a62d999c707f1ea"
+}
+
+fn make_save(cartridge: [u8], constructor: Constructor) -> List<u8> {
+  var bus = new_bus(cartridge, constructor)
+  bus.write(0x0010, 0x5a)
+  bus.keypad.press(0x41)
+  bus.save()
+}
+
+fn expect_restored(save: [u8], cartridge: [u8], constructor: Constructor) {
+  var bus = new_bus(cartridge, constructor)
+  bus.restore(save)
+  expect read_all(edit bus, [0x4010, 0x7100, 0x7101]) == [0x5a, 1, 0x41]
+}
+
+fn expect_other_cartridge(save: [u8], cartridge: [u8], constructor: Constructor) {
+  var bus = new_bus(cartridge, constructor)
+  expect_refusal(edit bus, save, :other_cartridge)
+  expect read_all(edit bus, [0x0010, 0x7100]) == [0, 0]
+}
+
+type Shape = whole | tiny | tiny_then_padding | every_bank | one_bank | whole_by_crc32
+
+fn Shape.cartridge(self, text: Str) -> List<u8> {
+  match self {
+    :whole => block(text, mebibyte)
+    :tiny => block(text, 24)
+    :tiny_then_padding => padded(block(text, 24), mebibyte, 0xff)
+    :every_bank => List.filled(64, block(text, 0x4000)).flat_map(bank => bank)
+    :one_bank => padded(padded([], 5 * 0x4000) + block(text, 0x4000), mebibyte)
+    :whole_by_crc32 => {
+      var bytes = padded(text, mebibyte - 4)
+      bytes.put_le32(crc.crc32(0, bytes))
+      bytes
+    }
+  }
+}
+
+test "a save is restored in its own language, and refused in the other" {
+  shape = each(Shape.all)
+  (own, other) = each((french, german), (german, french))
+  save = make_save(shape.cartridge(own), each(Constructor.all))
+  constructor = each(Constructor.all)
+  expect_restored(save, shape.cartridge(own), constructor)
+  expect_other_cartridge(save, shape.cartridge(other), constructor)
+}
