@@ -71,3 +71,51 @@ test "a save is restored in its own language, and refused in the other" {
   expect_restored(save, shape.cartridge(own), constructor)
   expect_other_cartridge(save, shape.cartridge(other), constructor)
 }
+
+// Changing to another CRC would only move the trouble to the cartridges that carry that one.
+type Checksum = xz | nvme | iso | gzip | iscsi
+
+const nvme_crc = crc.Crc64.of(0x9a6c_9329_ac4b_c9b5)
+const iso_crc = crc.Crc64.of(0xd800_0000_0000_0000)
+
+fn Checksum.of(self, bytes: [u8]) -> List<u8> {
+  match self {
+    :xz => copy crc.crc64(0, bytes).le_bytes()[..]
+    :nvme => copy (~nvme_crc.update_raw(~u64(0), bytes)).le_bytes()[..]
+    :iso => copy (~iso_crc.update_raw(~u64(0), bytes)).le_bytes()[..]
+    :gzip => copy crc.crc32(0, bytes).le_bytes()[..]
+    :iscsi => copy crc.crc32c(0, bytes).le_bytes()[..]
+  }
+}
+
+// A piece of two cartridges at once, which has the same size in both.
+type Piece = filler(u16, u8) | phrase(List<(u8, u8)>, u16, Checksum) | checksum_so_far(Checksum)
+
+fn assemble(pieces: [Piece], is_first: Bool) -> List<u8> {
+  var cartridge = List<u8>()
+  for piece in pieces {
+    match piece {
+      :filler(size, byte) => cartridge.grow_by(size, byte)
+      :phrase(letters, zeros, checksum) => {
+        var bytes = letters.map(pair => if is_first { pair.0 } else { pair.1 })
+        bytes.grow_by(zeros, 0)
+        cartridge.extend(bytes + checksum.of(bytes))
+      }
+      :checksum_so_far(checksum) => cartridge.append(checksum.of(cartridge))
+    }
+  }
+
+  cartridge
+}
+
+test "only an equal cartridge takes a save, whatever checksums it carries" (
+  pieces: List<Piece>,
+  saver: Constructor,
+  restorer: Constructor,
+) {
+  first = assemble(pieces, is_first: true)
+  second = assemble(pieces, is_first: false)
+  save = make_save(first, saver)
+  expect_restored(save, first, restorer)
+  if second != first { expect_other_cartridge(save, second, restorer) }
+}
