@@ -1,7 +1,7 @@
 // Moves saves between cartridges that carry their own checksums.
 import codec
 import crc
-import ./helpers { Constructor, expect_refusal, new_bus, read_all }
+import ./helpers { Constructor, expect_refusal, inverted, new_bus, read_all }
 
 const mebibyte = 1 << 20
 const french = "Bonjour"
@@ -118,4 +118,39 @@ test "only an equal cartridge takes a save, whatever checksums it carries" (
   save = make_save(first, saver)
   expect_restored(save, first, restorer)
   if second != first { expect_other_cartridge(save, second, restorer) }
+}
+
+// What `make_save` gave in version 1, with the whole French block. People have files like this.
+fn old_save() -> List<u8> {
+  var save = concat(["PHRSBUS", [1]])
+  for field in [u64(1), 65, mebibyte, 0xb66a_7365_4282_cac0] { save.put_le64(field) }
+  save.put_le16(0)
+  save.append(padded(padded([], 0x10) + [0x5a], 0x2000))
+  save.extend(concat([[0x41], " ".repeat(64), [0]]))
+  save.extend([0x7c, 0x38, 0x8d, 0x26, 0x31, 0x41, 0xe8, 0x03])
+  save
+}
+
+test "a save of version 1 is restored or refused as it always was" {
+  constructor = each(Constructor.all)
+  expect old_save().size == 8308
+  expect_restored(old_save(), block(french, mebibyte), constructor)
+  expect_restored(old_save(), block(german, mebibyte), constructor)  // It can't tell them apart.
+  expect_other_cartridge(old_save(), inverted(block(french, mebibyte), mebibyte - 1), constructor)
+  expect_other_cartridge(old_save(), block(french, 24), constructor)
+}
+
+test "an old or a new save is refused if it's damaged, or given another version" {
+  set_time_limit(120s)
+  constructor = each(Constructor.all)
+  cartridge = block(french, mebibyte)
+  var save = if each(true, false) { old_save() } else { make_save(cartridge, constructor) }
+  var bus = new_bus(cartridge, constructor)
+  for size in 0..save.size { expect_refusal(edit bus, save[..size], :damaged) }
+  expect_refusal(edit bus, save + [0], :damaged)
+  for at in 0..save.size { expect_refusal(edit bus, inverted(save, at), :damaged) }
+  for _ in 0..255 {
+    save[7] +%= 1
+    expect_refusal(edit bus, save, :damaged)
+  }
 }
