@@ -23,7 +23,7 @@
 12. After I restore a save, every sequence of reads, writes and presses gives just what it would
     have given when I saved.
 13. A restore that fails changes nothing, in either device. With the supplied devices, no bytes that
-    I give it can crash my emulator.
+    I give it, of any version, can crash my emulator.
 14. Saving never fails and changes nothing. Neither saving nor restoring is a register access.
 15. Two machines with equal cartridges, in the same state, give identical saves. With the supplied
     devices, a save has at most 8,400 bytes.
@@ -41,6 +41,10 @@
     window lies beyond the cartridge's end.
 22. A look changes nothing, and isn't a register access. It works on any bus, whatever its devices.
 23. A look never fails, takes constant time and allocates nothing.
+24. Carrying its own CRC-64 or CRC-32, of the whole or of any part, doesn't make another cartridge
+    take a new save.
+25. A save of version 1 still restores with its cartridge, and is refused only where it always was.
+    Saving again gives version 2.
 
 ## Other rules
 - "The builder" in SPEC.md is this package's author. There's one fixed memory map, and callers don't

@@ -74,7 +74,7 @@ fn main() {
 }
 ```
 
-- A save holds all of RAM, the bank number, the waiting keys, and the display's cells and cursor. It doesn't hold the cartridge. With the supplied devices it has 8,307 to 8,323 bytes.
+- A save holds all of RAM, the bank number, the waiting keys, and the display's cells and cursor. It doesn't hold the cartridge. With the supplied devices it has 8,315 to 8,331 bytes.
 - Saving never fails and changes nothing. Machines with equal cartridges, in the same state, give identical bytes.
 - Any bus with an equal cartridge can restore a save, as often as you like. That replaces all that a save holds, so the keys that were waiting are gone.
 - Neither is a register access, so no device sees a read or a write.
@@ -87,7 +87,12 @@ A restore that fails changes nothing. It fails with the first `phrasebus.Restore
 | `:other_cartridge` | It was saved with another cartridge |
 | `:device_refused` | A device refuses its part. The supplied ones refuse an impossible state, such as a cursor of 64, a waiting key of 0 or 17 keys |
 
-A save that's cut short, lengthened at its end or changed in one byte is always refused, and so is a cartridge that differs in size or in one byte. **Wider differences are left to a 64-bit checksum,** which misses about one accidental difference in 2^64. It's no defense against a save or a cartridge that was made to match on purpose. Nor can it tell apart cartridges of one size that each end in their own xz CRC-64, low byte first, so those take each other's saves.
+A save that's cut short, lengthened at its end or changed in one byte is always refused, and so is a cartridge that differs in size or in one byte. **Wider differences can be missed:**
+- Cartridges of one size are told apart by a CRC-64 and a 64-bit hash, XXH64. The hash isn't a CRC, so it makes no difference if they carry their own CRC-64 or CRC-32, of the whole or of any part. Expect it to miss about one accidental difference in 2^64, though that's not guaranteed.
+- Wider damage to a save is left to its own CRC-64, which misses about as few accidents. It can't see a block that ends in its own xz CRC-64, in RAM or a device's part, being swapped for another such block.
+- Neither is any defense against a save or a cartridge that was made to match on purpose.
+
+**Saves of version 1 have no hash.** They're still restored or refused as they always were, so they can't tell apart cartridges that differ only in blocks that end in their own xz CRC-64, low byte first. Restore one with the right cartridge and save again, and you get a save of version 2, which can. A release of this package that only knows version 1 refuses that as damaged.
 
 ### A device that takes part
 Make your keypad or display a `phrasebus.Savable` too. The bus has both devices `decode` their parts before it has either `restore`, so if one refuses, neither has changed. A bus with a device that isn't `Savable` has no `save` or `restore`, and otherwise works the same.
@@ -127,12 +132,12 @@ fn main() {
 ```
 
 ### A save's layout
-Numbers are unsigned, with the low byte first. Both checksums are the CRC-64 that xz uses.
+Numbers are unsigned, with the low byte first. Both checksums are the CRC-64 that xz uses, and the hash is XXH64 with a seed of 0.
 
 | Offset | Bytes | What it holds |
 |-|-|-|
 | 0 | 7 | "PHRSBUS" in ASCII |
-| 7 | 1 | The version, which is 1 |
+| 7 | 1 | The version, which is 2 |
 | 8 | 8 | K, the size of the keypad's part |
 | 16 | 8 | D, the size of the display's part |
 | 24 | 8 | The cartridge's size |
@@ -141,7 +146,10 @@ Numbers are unsigned, with the low byte first. Both checksums are the CRC-64 tha
 | 42 | 8,192 | RAM |
 | 8,234 | K | The keypad's part. The supplied one gives its waiting keys, oldest first |
 | 8,234 + K | D | The display's part. The supplied one gives its 64 cells, and then its cursor |
-| 8,234 + K + D | 8 | The checksum of all the bytes before it |
+| 8,234 + K + D | 8 | The cartridge's hash |
+| 8,242 + K + D | 8 | The checksum of all the bytes before it |
+
+A save of version 1 leaves out the cartridge's hash, so its last checksum is at 8,234 + K + D.
 
 ## Looking at an address
 `bus.look(address)` is for a debugger. It gives the byte that a read would give just then, or none where there's no byte to show. It works on any bus, changes nothing, never fails, takes constant time and allocates nothing. This program prints one row of a memory view.

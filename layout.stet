@@ -1,14 +1,16 @@
 // How a save is laid out as bytes, which README.md describes too. People keep their saves in files,
-// so another layout needs another version in `mark`.
+// so another layout needs another version, and the old ones have to keep opening.
 import crc
+import ./fingerprint { Fingerprint }
 import ./phrasebus { ram_size }
 
 must not panic
 
-// The last byte is the version.
-const mark: [u8; 8] = ['P', 'H', 'R', 'S', 'B', 'U', 'S', 1]
+const mark: [u8; 7] = ['P', 'H', 'R', 'S', 'B', 'U', 'S']
 
-// Where each field starts. The devices' parts follow RAM, and a checksum of all that comes last.
+// Where each field starts. The devices' parts follow RAM. Then version 2 has the cartridge's hash,
+// which version 1 lacks, and a checksum of all that comes last.
+const version_at = 7
 const keypad_size_at = 8
 const display_size_at = 16
 const cartridge_size_at = 24
@@ -17,29 +19,23 @@ const bank_at = 40
 const ram_at = 42
 const devices_at = ram_at + ram_size
 
+const hash_size = 8
 const checksum_size = 8
 
-// The size of a save whose devices give no bytes.
+// The size of a save, less the devices' parts and any hash.
 const fixed_size = devices_at + checksum_size
-
-// What a save has in place of its cartridge.
-pub data Fingerprint { size: u64, checksum: u64 }
-
-pub fn Fingerprint.of_cartridge(cartridge: [u8]) -> Fingerprint {
-  claim result.size == cartridge.size and result.checksum == crc.crc64_of(0, cartridge)
-
-  Fingerprint { size: u64(cartridge.size), checksum: crc.crc64(0, cartridge) }
-}
 
 pub data Contents { cartridge: Fingerprint, bank: u16, ram: [u8], keypad: [u8], display: [u8] }
   where ram.size == ram_size
 
+// Writes version 2, unless the fingerprint has no hash.
 pub fn encode(contents: Contents) -> List<u8> {
   claim is_whole(result) and holds(result, contents)
 
   var save = List<u8>()
-  save.reserve_exact(fixed_size + contents.keypad.size + contents.display.size)
+  save.reserve_exact(fixed_size + contents.keypad.size + contents.display.size + hash_size)
   save.extend(mark)
+  save.push(if contents.cartridge.hash is none { 1 } else { 2 })
   save.put_le64(u64(contents.keypad.size))
   save.put_le64(u64(contents.display.size))
   save.put_le64(contents.cartridge.size)
@@ -48,36 +44,44 @@ pub fn encode(contents: Contents) -> List<u8> {
   save.extend(contents.ram)
   save.extend(contents.keypad)
   save.extend(contents.display)
+  if contents.cartridge.hash is some(hash) { save.put_le64(hash) }
   save.put_le64(crc.crc64(0, save))
   save
 }
 
-// Returns none unless the bytes are a whole, undamaged save of this version.
+// Returns none unless the bytes are a whole, undamaged save of a known version.
 pub fn decode(save: [u8]) -> Contents? {
   claim (result is not none) == is_whole(save)
   claim if result is some(contents) { holds(save, contents) }
 
   if save.size < fixed_size or not save.starts_with(mark) { return none }
+  has_hash = match save[version_at] {
+    1 => false
+    2 => true
+    else => return none
+  }
 
   // The sizes have to add up, so that a save can't be cut short or lengthened even where the
   // checksum would happen to match.
   keypad_size = try Size.of(save.load_le64(keypad_size_at))
   display_size = try Size.of(save.load_le64(display_size_at))
-  if save.size != fixed_size + keypad_size + display_size { return none }
-
   display_at = devices_at + keypad_size
-  checksum_at = save.size - checksum_size
+  devices_end = display_at + display_size
+  checksum_at = if has_hash { devices_end + hash_size } else { devices_end }
+  if save.size != checksum_at + checksum_size { return none }
+
   if save.load_le64(checksum_at) != crc.crc64(0, save[..checksum_at]) { return none }
 
   Contents {
     cartridge: Fingerprint {
       size: save.load_le64(cartridge_size_at),
       checksum: save.load_le64(cartridge_checksum_at),
+      hash: if has_hash { save.load_le64(devices_end) } else { none },
     },
     bank: save.load_le16(bank_at),
     ram: save[ram_at..devices_at],
     keypad: save[devices_at..display_at],
-    display: save[display_at..checksum_at],
+    display: save[display_at..devices_end],
   }
 }
 
@@ -85,21 +89,26 @@ pub fn decode(save: [u8]) -> Contents? {
 
 pub spec fn is_whole(save: [u8]) -> Bool {
   save.size >= 8242
-    and save[..8] == ['P', 'H', 'R', 'S', 'B', 'U', 'S', 1]
-    and save.size == 8242 + Int(save.load_le64(8)) + Int(save.load_le64(16))
+    and save[..7] == ['P', 'H', 'R', 'S', 'B', 'U', 'S']
+    and save[7] is 1 | 2
+    and save.size - Int(save.load_le64(8)) - Int(save.load_le64(16))
+      == if save[7] == 1 { 8242 } else { 8250 }
     and save.load_le64(save.size - 8) == crc.crc64_of(0, save[..save.size - 8])
 }
 
 pub spec fn holds(save: [u8], contents: Contents) -> Bool {
   display_at = 8234 + contents.keypad.size
-  save.size == 8242 + contents.keypad.size + contents.display.size
+  devices_end = display_at + contents.display.size
+  save.size == devices_end + (if contents.cartridge.hash is none { 8 } else { 16 })
+    and save[7] == (if contents.cartridge.hash is none { 1 } else { 2 })
     and save.load_le64(8) == contents.keypad.size
     and save.load_le64(24) == contents.cartridge.size
     and save.load_le64(32) == contents.cartridge.checksum
     and save.load_le16(40) == contents.bank
     and save[42..8234] == contents.ram
     and save[8234..display_at] == contents.keypad
-    and save[display_at..save.size - 8] == contents.display
+    and save[display_at..devices_end] == contents.display
+    and if contents.cartridge.hash is some(hash) { save.load_le64(devices_end) == hash }
 }
 
 pub proof fn changed_byte_shows(save: [u8], at: Size, byte: u8) {

@@ -13,7 +13,9 @@
 pub module
 
 import crc
-import ./layout { Contents, Fingerprint }
+import xxh
+import ./fingerprint { Fingerprint }
+import ./layout { Contents }
 
 must not panic
 
@@ -96,6 +98,7 @@ pub type Bus<Keys: Device, Screen: Device> {
   claim @rom_size == @memory.size - rom_start + @tail.size
   claim @fingerprint.size == @rom_size
   claim @fingerprint.checksum == crc.crc64_of(0, @memory[rom_start..] + @tail)
+  claim @fingerprint.hash == xxh.xxh64_spec(@memory[rom_start..] + @tail, 0)
   claim every at in blank_start..rom_start { @memory[at] == 0xff }
   claim every index in 0..page_count { follows_map(@pages[index], index, @bank, @rom_size) }
 
@@ -264,7 +267,7 @@ pub fn Bus.restore<Keys: Savable, Screen: Savable>(edit self, save: [u8]) fails 
   claim @rom() == (old self).rom()
 
   saved = layout.decode(save) else fail :damaged
-  if saved.cartridge != @fingerprint { fail :other_cartridge }
+  if not saved.cartridge.fits(@fingerprint) { fail :other_cartridge }
   keypad_state = @keypad.decode(saved.keypad) else fail :device_refused
   display_state = @display.decode(saved.display) else fail :device_refused
 

@@ -1,5 +1,6 @@
 // Claims that depend on which devices a bus has. Users of the package can't import this file.
 import crc
+import xxh
 import ./display { Display }
 import ./keypad { Keypad }
 import ./layout
@@ -225,8 +226,12 @@ spec fn first_reason(save: [u8], rom: [u8]) -> RestoreError? {
     return :other_cartridge
   }
 
+  if save[7] == 2 and save.load_le64(save.size - 16) != xxh.xxh64_spec(rom, 0) {
+    return :other_cartridge
+  }
+
   keys = save[8234..8234 + Int(save.load_le64(8))]
-  screen = save[8234 + keys.size..save.size - 8]
+  screen = save[8234 + keys.size..8234 + keys.size + Int(save.load_le64(16))]
   is_possible = keys.size <= 16 and not keys.has(0) and screen.size == 65 and screen[64] < 64
   if is_possible { none } else { :device_refused }
 }

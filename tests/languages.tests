@@ -140,6 +140,16 @@ test "a save of version 1 is restored or refused as it always was" {
   expect_other_cartridge(old_save(), block(french, 24), constructor)
 }
 
+test "saving again after an old save gives a new one, which tells the languages apart" {
+  constructor = each(Constructor.all)
+  var bus = new_bus(block(french, mebibyte), constructor)
+  bus.restore(old_save())
+  save = bus.save()
+  expect save == make_save(block(french, mebibyte), each(Constructor.all))
+  expect save.size == 8316 and ending(save) == "1e9d59cf310124e9"  // As another program made it.
+  expect_other_cartridge(save, block(german, mebibyte), constructor)
+}
+
 test "an old or a new save is refused if it's damaged, or given another version" {
   set_time_limit(120s)
   constructor = each(Constructor.all)

@@ -1,6 +1,7 @@
 // Saves and restores a bus that has the supplied devices.
 import crc
 import phrasebus { RestoreError }
+import xxh
 import phrasebus/keypad { Full }
 import ./helpers {
   Constructor, Phrasebook, expect_refusal, inverted, made_up_cartridge, new_bus, read_all,
@@ -102,32 +103,34 @@ test "a bus with an empty cartridge can be saved and restored" {
 }
 
 // Follows README.md's layout, with RAM full of 7s, bank 1, and any bytes for the devices.
-fn hand_made_save(cartridge: [u8], keys: [u8], screen: [u8]) -> List<u8> {
-  var save = concat(["PHRSBUS", [1]])
+fn hand_made_save(version: u8, cartridge: [u8], keys: [u8], screen: [u8]) -> List<u8> {
+  var save = concat(["PHRSBUS", [version]])
   for size in [keys.size, screen.size, cartridge.size] { save.put_le64(u64(size)) }
   save.put_le64(crc.crc64(0, cartridge))
   save.put_le16(1)
   save.grow_by(0x2000, 7)
   save.extend(keys + screen)
+  if version == 2 { save.put_le64(xxh.xxh64(cartridge)) }
   save.put_le64(crc.crc64(0, save))
   save
 }
 
-test "a save that's made by hand is restored, and then saved just as it was" {
-  save = hand_made_save(megabyte, [1; 16], [63; 65])
+test "a save that's made by hand is restored, and then saved as the same in version 2" {
+  save = hand_made_save(each(1, 2), megabyte, [1; 16], [63; 65])
   var bus = bus_in_use(each(Constructor.all))
   bus.restore(save)
-  expect bus.save() == save
+  expect bus.save() == hand_made_save(2, megabyte, [1; 16], [63; 65])
   expect read_all(edit bus, [0x1fff, 0x7000, 0x7100, 0x7200]) == [7, 1, 16, 63]
 }
 
 test "an impossible state is refused, though another cartridge is reported first" {
   var bus = bus_in_use(), other = new_bus([])
+  version = each(u8(1), 2)
   for save in [
-    hand_made_save(megabyte, [1; 16], [64; 65]),
-    hand_made_save(megabyte, [1; 16], [63; 64]),
-    hand_made_save(megabyte, [1; 17], [63; 65]),
-    hand_made_save(megabyte, [1, 0], [63; 65]),
+    hand_made_save(version, megabyte, [1; 16], [64; 65]),
+    hand_made_save(version, megabyte, [1; 16], [63; 64]),
+    hand_made_save(version, megabyte, [1; 17], [63; 65]),
+    hand_made_save(version, megabyte, [1, 0], [63; 65]),
   ] {
     expect_refusal(edit bus, save, :device_refused)
     expect_refusal(edit other, save, :other_cartridge)

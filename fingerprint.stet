@@ -1,0 +1,33 @@
+// How a save recognizes its cartridge.
+import crc
+import xxh { Xxh64 }
+
+must not panic
+
+// The checksum, a CRC-64, is certain to change with any one byte. But a block that ends in its own
+// CRC-64 leaves it the same whatever the block holds. The hash, an XXH64, has no such blind spot,
+// and no such certainty. Only a save of version 1 has no hash.
+pub data Fingerprint { size: u64, checksum: u64, hash: u64? }
+
+// A piece this small is still in the cache for the second sum, so the cartridge is fetched once.
+const piece_size = 0x4000
+
+pub fn Fingerprint.of_cartridge(cartridge: [u8]) -> Fingerprint {
+  claim result.size == cartridge.size and result.checksum == crc.crc64_of(0, cartridge)
+  claim result.hash == xxh.xxh64_spec(cartridge, 0)
+
+  var checksum = u64(0), hasher = Xxh64.new()
+  for piece in cartridge.chunks(piece_size) {
+    checksum = crc.crc64(checksum, piece)
+    hasher.add(piece)
+  }
+
+  Fingerprint { size: u64(cartridge.size), checksum, hash: hasher.digest() }
+}
+
+// Whether a fingerprint from a save fits a cartridge's, as far as it can tell.
+pub fn Fingerprint.fits(self, cartridge: Fingerprint) -> Bool {
+  @size == cartridge.size
+    and @checksum == cartridge.checksum
+    and (@hash is none or @hash == cartridge.hash)
+}
