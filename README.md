@@ -220,11 +220,11 @@ Of reads, writes and presses, with the supplied keypad and display:
 - A read, a write or a press of any byte always finishes, and never panics, allocates or frees.
 
 Of saving and restoring, with the supplied keypad and display:
-- Any bus with an equal cartridge restores a save. Any reads, writes and presses then give just what they'd have given on the bus that was saved, and leave the same on the display.
+- Any bus with an equal cartridge restores a save. Any reads, writes and presses then give just what they'd have given on the bus that was saved, and leave the same on the display. That holds for a save of version 1 too.
 - Saving, and restoring any bytes, always finish and never panic. A restore that fails changes nothing, and no restore changes the cartridge.
-- Buses with equal cartridges, RAM, bank numbers, waiting keys and displays give identical saves, of at most 8,400 bytes.
-- A restore fails exactly when the save's mark, version, sizes or checksum is wrong, when the cartridge's size or checksum differs, or when a device's state is impossible. It gives the first of those reasons.
-- A save that's cut short, lengthened at its end or changed in one byte is refused as damaged. One whose cartridge differs in size or in just one byte is refused for that. Wider differences are left to the checksum, and aren't always caught.
+- Buses with equal cartridges, RAM, bank numbers, waiting keys and displays give identical saves, of version 2 and at most 8,400 bytes.
+- A restore fails exactly when the save's mark, version, sizes or checksum is wrong, when the cartridge's size, checksum or (in version 2) hash differs, or when a device's state is impossible. It gives the first of those reasons.
+- A save that's cut short, lengthened at its end or changed in one byte is refused as damaged. One whose cartridge differs in size or in just one byte is refused for that. So is a new save whose cartridge has another hash. Wider differences aren't always caught, and that cartridges with their own checksums get different hashes is only tested.
 
 Of looking, with the supplied keypad and display:
 - With no bank named, any byte that a look gives is the one that a read would give just then. Where it gives none, a read gives FF.
@@ -248,6 +248,7 @@ To check your own native program and devices, put `claim terminates`, `claim nev
 - **Constant time.** test/constant_work.sh counts the work of reading and writing every address under four banks, and of looking at them, and expects exactly the same count for small cartridges as for one of 256 MiB. That leaves out the cache, so scattered reads of a large cartridge still take longer.
 - **Speed.** test/hundred_million.stet gives each hundred million accesses 10 seconds, on a bus from each of `Bus.new` and `Bus.from_list`.
 - **The cost of saves.** test/largest_save.sh gives 10,000 saves and 10,000 restores one second, with 1 MiB and with 1 GiB, on a bus that's made each way.
+- **Cartridges that carry their own checksums.** tests/languages.tests tries generated pairs, with three kinds of CRC-64 and two of CRC-32, of parts or of the whole.
 - **Saves with devices of your own.** tests/own_devices.tests tries parts of up to 128 KiB, and a refusal by either device.
 - **Looks with devices of your own.** tests/looks.tests tries one that shows its registers, and one that doesn't.
 - **This page's examples.** test/readme.sh runs them. It runs the one that saves to a file several times, with another cartridge and a damaged file too, and proves that it fails and saves nothing after any refusal.

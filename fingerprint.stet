@@ -17,9 +17,19 @@ pub fn Fingerprint.of_cartridge(cartridge: [u8]) -> Fingerprint {
   claim result.hash == xxh.xxh64_spec(cartridge, 0)
 
   var checksum = u64(0), hasher = Xxh64.new()
-  for piece in cartridge.chunks(piece_size) {
+  proof xxh.new_matches_spec64(hasher, 0, cartridge)
+  var done = 0
+  while done < cartridge.size {
+    invariant 0 <= done <= cartridge.size
+    invariant checksum == crc.crc64_of(0, cartridge[..done])
+    invariant hasher.hash_after(cartridge[done..]) == xxh.xxh64_spec(cartridge, 0)
+
+    piece = cartridge[done..].first_items(piece_size)
+    spec before = hasher
     checksum = crc.crc64(checksum, piece)
     hasher.add(piece)
+    done += piece.size
+    proof xxh.adds_concatenate64(before, hasher, piece, cartridge[done..])
   }
 
   Fingerprint { size: u64(cartridge.size), checksum, hash: hasher.digest() }

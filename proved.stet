@@ -199,11 +199,12 @@ pub fn scribble_then_fetch(cartridge: [u8], is_reused: Bool, steps: [Step], at: 
   bus.read(u16(0x8000 + at % 0x4000))
 }
 
-// With the simulated devices, saving ends and can't crash, and a save is small.
+// With the simulated devices, saving ends and can't crash, and a save is small and of version 2.
 pub fn save_any(bus: Bus<Keypad, Display>) -> List<u8> {
   claim terminates
   claim never panics
   claim result.size <= 8400
+  claim result[7] == 2
 
   bus.save()
 }
@@ -294,6 +295,36 @@ pub fn restore_then_compare(
   true
 }
 
+// The save that version 1 made of a bus still puts any bus with an equal cartridge in that state.
+pub fn restore_old_save(
+  saved: Bus<Keypad, Display>,
+  edit restored: Bus<Keypad, Display>,
+  save: [u8],
+) {
+  proved require saved.rom() == restored.rom() and is_old_save_of(save, saved)
+  claim succeeds and is_same_state(saved, restored)
+
+  restored.restore(save)
+}
+
+// This spells version 1 out, so that no change to layout.stet can change what it means.
+spec fn is_old_save_of(save: [u8], bus: Bus<Keypad, Display>) -> Bool {
+  keys = bus.keypad.keys()
+  display_at = 8234 + keys.size
+  save.size == display_at + 73
+    and save[..8] == ['P', 'H', 'R', 'S', 'B', 'U', 'S', 1]
+    and save.load_le64(8) == keys.size
+    and save.load_le64(16) == 65
+    and save.load_le64(24) == bus.rom().size
+    and save.load_le64(32) == crc.crc64_of(0, bus.rom())
+    and save.load_le16(40) == bus.bank
+    and save[42..8234] == bus.ram()
+    and save[8234..display_at] == keys
+    and save[display_at..display_at + 64] == bus.display.cells[..]
+    and save[display_at + 64] == bus.display.cursor
+    and save.load_le64(save.size - 8) == crc.crc64_of(0, save[..save.size - 8])
+}
+
 // A save that's changed in one byte is refused as damaged, by any bus.
 pub fn change_then_restore(
   saved: Bus<Keypad, Display>,
@@ -337,6 +368,32 @@ pub fn swap_cartridge_then_restore(
   proof if bus.rom().size == saved.rom().size {
     crc.crc64_shows_change(0, saved.rom(), at, bus.rom()[at])
   }
+
+  bus.restore(saved.save())
+}
+
+// The same goes for a save of version 1, by its CRC alone.
+pub fn swap_cartridge_then_restore_old(
+  saved: Bus<Keypad, Display>,
+  edit bus: Bus<Keypad, Display>,
+  save: [u8],
+  at: Size,
+) {
+  proved require is_old_save_of(save, saved)
+  proved require bus.rom().size != saved.rom().size or differs_only_at(saved.rom(), bus.rom(), at)
+  claim fails :other_cartridge
+
+  proof if bus.rom().size == saved.rom().size {
+    crc.crc64_shows_change(0, saved.rom(), at, bus.rom()[at])
+  }
+
+  bus.restore(save)
+}
+
+// A new save is also refused if the cartridges' hashes differ, whatever their CRCs are.
+pub fn swap_hash_then_restore(saved: Bus<Keypad, Display>, edit bus: Bus<Keypad, Display>) {
+  proved require xxh.xxh64_spec(saved.rom(), 0) != xxh.xxh64_spec(bus.rom(), 0)
+  claim fails :other_cartridge
 
   bus.restore(saved.save())
 }
