@@ -16,11 +16,8 @@ pub fn Fingerprint.of_cartridge(cartridge: [u8]) -> Fingerprint {
   claim result.size == cartridge.size and result.checksum == crc.crc64_of(0, cartridge)
   claim result.hash == xxh.xxh64_spec(cartridge, 0)
 
-  var checksum = u64(0), hasher = Xxh64.new()
-  proof xxh.new_matches_spec64(hasher, 0, cartridge)
-  var done = 0
+  var checksum = u64(0), hasher = Xxh64.new(), done = 0
   while done < cartridge.size {
-    invariant 0 <= done <= cartridge.size
     invariant checksum == crc.crc64_of(0, cartridge[..done])
     invariant hasher.hash_after(cartridge[done..]) == xxh.xxh64_spec(cartridge, 0)
 

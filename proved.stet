@@ -287,7 +287,7 @@ pub fn restore_then_compare(
 
   restored.restore(saved.save())
   for step in steps {
-    invariant is_same_state(saved, restored)
+    invariant is_same_state(saved, restored)  // No step sets them apart.
 
     if not step.run_both(edit saved, edit restored) { return false }
   }
@@ -382,10 +382,6 @@ pub fn swap_cartridge_then_restore_old(
   proved require is_old_save_of(save, saved)
   proved require bus.rom().size != saved.rom().size or differs_only_at(saved.rom(), bus.rom(), at)
   claim fails :other_cartridge
-
-  proof if bus.rom().size == saved.rom().size {
-    crc.crc64_shows_change(0, saved.rom(), at, bus.rom()[at])
-  }
 
   bus.restore(save)
 }
