@@ -204,7 +204,7 @@ bench/session.stet times an emulator's session over a 16 MiB cartridge, and says
 
 Registers and unmapped addresses take a slower path. So do the last 16 KiB of a cartridge of 256 KiB or more that was given to `Bus.from_list`, which take about twice as long to read.
 
-Making a bus reads the cartridge once for its checksum, which took about 0.1 s for 1 GiB. No save or restore reads it again. In bench/rewind.stet, 10,000 of each took 10 to 15 ms, with 1 MiB or 1 GiB. A build that isn't optimized, as from `stet run`, takes nearly a second for those, and several seconds for the checksum of 1 GiB.
+Making a bus goes through the cartridge once, for its checksum and its hash. No save or restore reads it again. **In an optimized native build,** making a bus of 1 GiB takes under a second, and so do 10,000 saves and 10,000 restores. In bench/rewind.stet, `Bus.from_list` took about 0.2 s and `Bus.new` 0.4 s, and the saves and restores took about 10 ms, with 1 MiB or 1 GiB. A build that isn't optimized, as from `stet run`, takes nearly a second for those, and several seconds to make a bus of 1 GiB.
 
 ## What's proved
 Of reads, writes and presses, with the supplied keypad and display:
@@ -247,7 +247,7 @@ To check your own native program and devices, put `claim terminates`, `claim nev
 ## What's only tested
 - **Constant time.** test/constant_work.sh counts the work of reading and writing every address under four banks, and of looking at them, and expects exactly the same count for small cartridges as for one of 256 MiB. That leaves out the cache, so scattered reads of a large cartridge still take longer.
 - **Speed.** test/hundred_million.stet gives each hundred million accesses 10 seconds, on a bus from each of `Bus.new` and `Bus.from_list`.
-- **The cost of saves.** test/largest_save.sh gives 10,000 saves and 10,000 restores one second, with 1 MiB and with 1 GiB, on a bus that's made each way.
+- **The cost of saves.** test/largest_save.sh gives 10,000 saves and 10,000 restores one second, with 1 MiB and with 1 GiB, on a bus that's made each way. It gives making each of those one second too, at the best of three tries. That's all in an optimized native build.
 - **Cartridges that carry their own checksums.** tests/languages.tests tries generated pairs, with three kinds of CRC-64 and two of CRC-32, of parts or of the whole.
 - **Saves with devices of your own.** tests/own_devices.tests tries parts of up to 128 KiB, and a refusal by either device.
 - **Looks with devices of your own.** tests/looks.tests tries one that shows its registers, and one that doesn't.

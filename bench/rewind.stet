@@ -1,5 +1,6 @@
-// Saves and restores a bus with a cartridge of 1 MiB and one of 1 GiB, and times 10,000 of each.
+// Times making a bus, and 10,000 saves and restores, with a cartridge of 1 MiB and one of 1 GiB.
 // test/largest_save.sh builds and runs it.
+import crc
 import phrasebus { Bus }
 import phrasebus/display { Display }
 import phrasebus/keypad { Keypad }
@@ -24,6 +25,32 @@ fn select_bank(edit bus: Phrasebook, bank: Int) {
 
 fn check(holds: Bool, problem: Str) {
   if not holds { panic("{problem}") }
+}
+
+// The cartridge is a text, FFs, and then its own CRC-64. Filling it isn't timed.
+fn timed_bus(constructor: Constructor, size: Size, text: Str) -> (Phrasebook, Duration) {
+  var cartridge = List.filled(size, u8(0xff))
+  cartridge[..text.size].copy_from(text)
+  cartridge.store_le64(size - 8, crc.crc64(0, cartridge[..size - 8]))
+  start = Clock.monotonic()
+  bus = constructor.make_bus(cartridge)
+  (bus, Clock.monotonic() - start)
+}
+
+// It takes the best of three, since a machine can be slow to hand out memory the first time.
+fn change_language(constructor: Constructor, size: Size) {
+  var saves = List<List<u8>>(), best = 1h
+  for text in ["Bonjour", "Guten Morgen", "Hola"] {
+    (bus, elapsed) = timed_bus(constructor, size, text)
+    best = min(best, elapsed)
+    saves.push(bus.save())
+    if saves.size > 1 {
+      check(is_for_other_cartridge(bus, saves[0]), "the French save was taken")
+    }
+  }
+
+  Console.print("{size >> 20} MiB, by Bus.{constructor.name}: made in {best.ms()} ms")
+  check(best < time_limit, "making a bus took too long")
 }
 
 // Returns a save that has the last bank selected.
@@ -63,5 +90,6 @@ fn main() {
     check(save_and_restore(:from_list, size) == save, "the two kinds of bus gave different saves")
     other = new_bus(:from_list, size, 0x43)
     check(is_for_other_cartridge(other, save), "another last byte wasn't noticed")
+    for constructor in Constructor.all { change_language(constructor, size) }
   }
 }
