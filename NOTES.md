@@ -30,8 +30,8 @@
 16. A restore always refuses a save that's cut short, lengthened or changed in one byte, then one
     whose cartridge differs in size or in one byte, and then one that describes an impossible state.
 17. A bus reads through its cartridge at most once to recognize it, and doesn't copy it for that.
-    Otherwise saving and restoring take no longer with a larger one, and 10,000 of each take under
-    a second.
+    Otherwise saving and restoring take no longer with a larger one. In an optimized native build,
+    10,000 of each take under a second, and so does making a bus of 1 GiB.
 18. A device that can't be saved still works on a bus.
 19. With no bank named, any byte that a look gives is the one that a read of that address would give
     just then.

@@ -206,6 +206,8 @@ Registers and unmapped addresses take a slower path. So do the last 16 KiB of a 
 
 Making a bus goes through the cartridge once, for its checksum and its hash. No save or restore reads it again. **In an optimized native build,** making a bus of 1 GiB takes under a second, and so do 10,000 saves and 10,000 restores. In bench/rewind.stet, `Bus.from_list` took about 0.2 s and `Bus.new` 0.4 s, and the saves and restores took about 10 ms, with 1 MiB or 1 GiB. A build that isn't optimized, as from `stet run`, takes nearly a second for those, and several seconds to make a bus of 1 GiB.
 
+**Saving, restoring and making a bus are far slower in JavaScript,** even in a release, and those limits don't hold there. 10,000 saves and 10,000 restores took 4 to 7 s, and making a bus took about 1 s for 64 MiB. If that matters, build for Wasm instead, with `stet release --lib wasm`. There each took under 0.1 s.
+
 ## What's proved
 Of reads, writes and presses, with the supplied keypad and display:
 - A byte that's written to RAM reads back through every mirror until it's next written, whatever reads, other writes, bank switches and key presses come between. A byte that was never written reads as 0.

@@ -1,6 +1,6 @@
 #!/bin/sh
-# Runs bench/rewind.stet in an optimized build. As a script of its own it wouldn't be optimized, and
-# its checksums would take some seventy times as long.
+# Runs bench/rewind.stet in an optimized native build, which its limits are for. As a script of its
+# own it wouldn't be optimized, and would take some seventy times as long.
 set -eu
 
 mkdir -p tmp
