@@ -54,5 +54,3 @@
 - The display's cursor moves from the end of the first row to the second, and from the last cell
   back to the first.
 - `line` shows control codes as "�", so that a cartridge can't send commands to a terminal.
-- A save doesn't say what kind of device made each part. A bus with other devices restores it if
-  they take those bytes.

@@ -131,6 +131,49 @@ fn main() {
 }
 ```
 
+### Refusing another device's part
+**A save doesn't name its devices,** so a device takes any part that its `decode` accepts, whatever wrote it. That lets a keypad of yours take over the supplied one's saves. But it also means that if you press "A" on the supplied keypad, save, and restore that on a bus with the lamp above as its keypad, the lamp's brightness becomes 65.
+
+To refuse a part that your device didn't write, begin its part with a tag of its own, and have `decode` give none without it. The supplied keypad can write any 16 bytes or fewer that have no 0, and the supplied display always writes 65. So put a 0 in a keypad's tag, and give a display's part another size. The supplied ones then refuse your part too.
+
+```stet
+import local/phrasebus { Bus, Device, Savable }
+import local/phrasebus/display { Display }
+import local/phrasebus/keypad { Keypad }
+
+type Lamp { brightness: u8 }
+
+Lamp is Device {
+  fn read(edit self, _register: u8) -> u8 { @brightness }
+
+  fn write(edit self, _register: u8, value: u8) { @brightness = min(value, 100) }
+}
+
+const tag: [u8; 5] = [0, 'L', 'A', 'M', 'P']
+
+Lamp is Savable {
+  fn save(self) -> List<u8> { concat([tag, [@brightness]]) }
+
+  fn decode(self, bytes: [u8]) -> u8? {
+    part = try bytes.strip_prefix(tag)
+    if part is [brightness] and brightness <= 100 { brightness } else { none }
+  }
+
+  fn restore(edit self, take brightness: u8) { @brightness = brightness }
+}
+
+fn main() {
+  var supplied = Bus.new([], Keypad.new(), Display.new())
+  supplied.keypad.press('A')
+
+  var bus = Bus.new([], Lamp { brightness: 40 }, Display.new())
+  bus.restore(bus.save())  // It takes its own part,
+  bus.restore(supplied.save()) catch reason {
+    Console.print("{reason}")  // but this prints "a device refused its part of the save".
+  }
+}
+```
+
 ### A save's layout
 Numbers are unsigned, with the low byte first. Both checksums are the CRC-64 that xz uses, and the hash is XXH64 with a seed of 0.
 
@@ -251,7 +294,7 @@ To check your own native program and devices, put `claim terminates`, `claim nev
 - **Speed.** test/hundred_million.stet gives each hundred million accesses 10 seconds, on a bus from each of `Bus.new` and `Bus.from_list`.
 - **The cost of saves.** test/largest_save.sh gives 10,000 saves and 10,000 restores one second, with 1 MiB and with 1 GiB, on a bus that's made each way. It gives making each of those one second too, at the best of three tries. That's all in an optimized native build.
 - **Cartridges that carry their own checksums.** tests/languages.tests tries generated pairs, with three kinds of CRC-64 and two of CRC-32, of parts or of the whole.
-- **Saves with devices of your own.** tests/own_devices.tests tries parts of up to 128 KiB, and a refusal by either device.
+- **Saves with devices of your own.** tests/own_devices.tests tries parts of up to 128 KiB, a refusal by either device, and one that takes over the supplied keypad's part.
 - **Looks with devices of your own.** tests/looks.tests tries one that shows its registers, and one that doesn't.
 - **This page's examples.** test/readme.sh runs them. It runs the one that saves to a file several times, with another cartridge and a damaged file too, and proves that it fails and saves nothing after any refusal.
 - **Memory.** tests/memory.tests counts the bytes that making a bus allocates. `Bus.from_list` gets 17 KiB for a cartridge of 256 KiB or more, and `Bus.new` gets that and one copy of the cartridge.

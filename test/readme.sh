@@ -57,4 +57,5 @@ rm machine.save
 check example2 "Run 1"
 
 check example3 "40"
-check example4 "8000: 48 69 00 FF -- -- -- --"
+check example4 "a device refused its part of the save"
+check example5 "8000: 48 69 00 FF -- -- -- --"

@@ -64,6 +64,14 @@ test "my keypad isn't changed if the other device then refuses" {
   expect bus.keypad.byte == 2 and bus.display.byte == 3
 }
 
+test "my keypad can take over the supplied one's part" {
+  var supplied = Bus.new([], Keypad.new(), Display.new())
+  var bus = Bus.new([], Latch {}, Display.new())
+  supplied.keypad.press('A')
+  bus.restore(supplied.save())
+  expect bus.keypad.byte == 65
+}
+
 // Keeps every byte that's written to it.
 type Tape { bytes: List<u8> = [] }
 
