@@ -1,10 +1,7 @@
 # Notes
 
 ## Open questions
-- What should a look show of a device, at 7100–72FF? It can't read a register to find out, since
-  that may take a key or move the cursor (rule 4). For now, a device shows only what it offers to.
-  The supplied ones show 7100, 7101, 7200 and 7201. They give none at 7202 and their unused
-  registers, which read as FF only because nothing answers. A device that offers nothing gives none.
+None.
 
 ## Rules that must always hold
 1. A byte that I write to RAM reads back through every mirror, and no other byte changes.
@@ -54,3 +51,5 @@
 - The display's cursor moves from the end of the first row to the second, and from the last cell
   back to the first.
 - `line` shows control codes as "�", so that a cartridge can't send commands to a terminal.
+- What my own device does during a look is my business, and so is renaming a method of mine whose
+  name clashes with `look_at_register`.
