@@ -293,11 +293,11 @@ To check your own native program and devices, put `claim terminates`, `claim nev
 - **Constant time.** test/constant_work.sh counts the work of reading and writing every address under four banks, and of looking at them, and expects exactly the same count for small cartridges as for one of 256 MiB. That leaves out the cache, so scattered reads of a large cartridge still take longer.
 - **Speed.** test/hundred_million.stet gives each hundred million accesses 10 seconds, on a bus from each of `Bus.new` and `Bus.from_list`.
 - **The cost of saves.** test/largest_save.sh gives 10,000 saves and 10,000 restores one second, with 1 MiB and with 1 GiB, on a bus that's made each way. It gives making each of those one second too, at the best of three tries. That's all in an optimized native build.
-- **Cartridges that carry their own checksums.** tests/languages.tests tries generated pairs, with three kinds of CRC-64 and two of CRC-32, of parts or of the whole.
-- **Saves with devices of your own.** tests/own_devices.tests tries parts of up to 128 KiB, a refusal by either device, and one that takes over the supplied keypad's part.
-- **Looks with devices of your own.** tests/looks.tests tries one that shows its registers, and one that doesn't.
+- **Cartridges that carry their own checksums.** test/unit/languages.tests tries generated pairs, with three kinds of CRC-64 and two of CRC-32, of parts or of the whole.
+- **Saves with devices of your own.** test/unit/own_devices.tests tries parts of up to 128 KiB, a refusal by either device, and one that takes over the supplied keypad's part.
+- **Looks with devices of your own.** test/unit/looks.tests tries one that shows its registers, and one that doesn't.
 - **This page's examples.** test/readme.sh runs them. It runs the one that saves to a file several times, with another cartridge and a damaged file too, and proves that it fails and saves nothing after any refusal.
-- **Memory.** tests/memory.tests counts the bytes that making a bus allocates. `Bus.from_list` gets 17 KiB for a cartridge of 256 KiB or more, and `Bus.new` gets that and one copy of the cartridge.
+- **Memory.** test/unit/memory.tests counts the bytes that making a bus allocates. `Bus.from_list` gets 17 KiB for a cartridge of 256 KiB or more, and `Bus.new` gets that and one copy of the cartridge.
 
 Tests also compare the bus with a plain version on generated accesses, looks, saves and restores, and through the benchmark's session, compare the keypad with a plain list, and read every byte of a 1 GiB cartridge and look into each of its banks. The times and peak memory under Speed were measured by hand, and no test holds the bus to them.
 
