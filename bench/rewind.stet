@@ -1,26 +1,15 @@
 // Times making a bus, and 10,000 saves and restores, with a cartridge of 1 MiB and one of 1 GiB.
 // test/largest_save.sh builds and runs it.
 import crc
-import phrasebus { Bus }
-import phrasebus/display { Display }
-import phrasebus/keypad { Keypad }
-import ./sweep { Constructor }
-
-type Phrasebook = Bus<Keypad, Display>
+import /test/support/buses { Constructor, Phrasebook, new_bus, select_bank }
 
 const repeats = 10_000
 const time_limit = 1s
 
-// The cartridge is all zeros but for its last byte.
-fn new_bus(constructor: Constructor, size: Size, last_byte: u8) -> Phrasebook {
+fn zeros_ending_in(last_byte: u8, size: Size) -> List<u8> {
   var cartridge = List.filled(size, u8(0))
   cartridge[size - 1] = last_byte
-  constructor.make_bus(cartridge)
-}
-
-fn select_bank(edit bus: Phrasebook, bank: Int) {
-  bus.write(0x7000, u8(bank % 256))
-  bus.write(0x7001, u8(bank / 256))
+  cartridge
 }
 
 fn check(holds: Bool, problem: Str) {
@@ -33,7 +22,7 @@ fn timed_bus(constructor: Constructor, size: Size, text: Str) -> (Phrasebook, Du
   cartridge[..text.size].copy_from(text)
   cartridge.store_le64(size - 8, crc.crc64(0, cartridge[..size - 8]))
   start = Clock.monotonic()
-  bus = constructor.make_bus(cartridge)
+  bus = new_bus(cartridge, constructor)
   (bus, Clock.monotonic() - start)
 }
 
@@ -55,7 +44,7 @@ fn change_language(constructor: Constructor, size: Size) {
 
 // Returns a save that has the last bank selected.
 fn save_and_restore(constructor: Constructor, size: Size) -> List<u8> {
-  var bus = new_bus(constructor, size, 0x42)
+  var bus = new_bus(zeros_ending_in(0x42, size), constructor)
   select_bank(edit bus, size / 0x4000 - 1)
   save = bus.save()
   check(save.size <= 8400, "the save is too large")
@@ -88,7 +77,7 @@ fn main() {
   for size in [1 << 20, 1 << 30] {
     save = save_and_restore(:new, size)
     check(save_and_restore(:from_list, size) == save, "the two kinds of bus gave different saves")
-    other = new_bus(:from_list, size, 0x43)
+    other = new_bus(zeros_ending_in(0x43, size), :from_list)
     check(is_for_other_cartridge(other, save), "another last byte wasn't noticed")
     for constructor in Constructor.all { change_language(constructor, size) }
   }

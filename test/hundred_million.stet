@@ -1,10 +1,8 @@
 // Times a hundred million accesses over a made-up cartridge, for each of three kinds of program and
 // each way to make a bus, and checks every byte that's read.
-import phrasebus { Bus }
+import phrasebus
 import random
-import phrasebus/display { Display }
-import phrasebus/keypad { Keypad }
-import /bench/sweep { Constructor }
+import /test/support/buses { Constructor, Phrasebook, new_bus }
 
 const bank_count = 256  // That's 4 MiB.
 const trace_size = 1_000_000
@@ -80,7 +78,7 @@ fn make_accesses(workload: Workload, cartridge: [u8]) -> List<Access> {
   trace.accesses[..trace_size]
 }
 
-fn count_wrong_reads(edit bus: Bus<Keypad, Display>, accesses: [Access]) -> Int {
+fn count_wrong_reads(edit bus: Phrasebook, accesses: [Access]) -> Int {
   var wrong = 0
   for access in accesses {
     if access.is_write {
@@ -93,7 +91,7 @@ fn count_wrong_reads(edit bus: Bus<Keypad, Display>, accesses: [Access]) -> Int 
   wrong
 }
 
-fn is_quick_and_right(title: Str, take bus: Bus<Keypad, Display>, accesses: [Access]) -> Bool {
+fn is_quick_and_right(title: Str, take bus: Phrasebook, accesses: [Access]) -> Bool {
   var wrong = 0
   start = Clock.monotonic()
   for _ in 0..repeats { wrong += count_wrong_reads(edit bus, accesses) }
@@ -109,7 +107,7 @@ fn main() -> u8 {
     accesses = make_accesses(workload, cartridge)
     for constructor in Constructor.all {
       title = "{workload.title}, by Bus.{constructor.name}"
-      bus = constructor.make_bus(cartridge)
+      bus = new_bus(cartridge, constructor)
       if not is_quick_and_right(title, bus, accesses) { has_passed = false }
     }
   }

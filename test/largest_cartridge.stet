@@ -3,7 +3,7 @@
 import phrasebus { Bus }
 import phrasebus/display { Display }
 import phrasebus/keypad { Keypad }
-import /bench/sweep { Constructor }
+import /test/support/buses { Constructor, Phrasebook, new_bus, select_bank }
 
 const gibibyte = 1 << 30
 
@@ -27,10 +27,9 @@ fn is_refused(take cartridge: List<u8>) -> Bool {
   false
 }
 
-fn shows_every_byte(take bus: Bus<Keypad, Display>, bytes: [u8]) -> Bool {
+fn shows_every_byte(take bus: Phrasebook, bytes: [u8]) -> Bool {
   for bank in 0..0x1_0000 {
-    bus.write(0x7000, u8(bank % 256))
-    bus.write(0x7001, u8(bank / 256))
+    select_bank(edit bus, bank)
     for offset in 0..0x4000 {
       if bus.read(u16(0x8000 + offset)) != bytes[bank * 0x4000 + offset] {
         Log.line("byte {offset} of bank {bank} is wrong")
@@ -42,7 +41,7 @@ fn shows_every_byte(take bus: Bus<Keypad, Display>, bytes: [u8]) -> Bool {
   true
 }
 
-fn looks_show_every_bank(bus: Bus<Keypad, Display>, bytes: [u8]) -> Bool {
+fn looks_show_every_bank(bus: Phrasebook, bytes: [u8]) -> Bool {
   for bank in 0..0x1_0000 {
     for offset in [0, 1, 2, 3, 0x3ffc, 0x3ffd, 0x3ffe, 0x3fff] {
       if bus.look(u16(0x8000 + offset), bank: u16(bank)) != bytes[bank * 0x4000 + offset] {
@@ -58,7 +57,7 @@ fn looks_show_every_bank(bus: Bus<Keypad, Display>, bytes: [u8]) -> Bool {
 fn finds_lone_last_byte(constructor: Constructor) -> Bool {
   var cartridge = List.filled(gibibyte, u8(0))
   cartridge[gibibyte - 1] = 0x42
-  bus = constructor.make_bus(cartridge)
+  bus = new_bus(cartridge, constructor)
   bus.look(0xbfff, bank: 0xffff) == 0x42 and bus.look(0xbfff) == 0
 }
 
@@ -75,7 +74,7 @@ fn main() -> u8 {
 
   bytes = made_up_cartridge(gibibyte)
   for constructor in Constructor.all {
-    bus = constructor.make_bus(bytes)
+    bus = new_bus(bytes, constructor)
     if not looks_show_every_bank(bus, bytes) or not shows_every_byte(bus, bytes) { return 1 }
   }
 

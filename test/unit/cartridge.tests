@@ -1,7 +1,6 @@
 import phrasebus { Bus }
-import ./helpers {
-  Constructor, Recorder, RecordingBus, made_up_cartridge, recording_bus, select_bank,
-}
+import /test/support/buses { Constructor, select_bank }
+import ./helpers { Recorder, RecordingBus, made_up_cartridge, megabyte, recording_bus }
 
 fn read_window(edit bus: RecordingBus, start: Int) -> List<u8> {
   List.filled_by(0x4000, offset => bus.read(u16(start + offset)))
@@ -16,14 +15,13 @@ test "at power-on, both windows show bank 0" {
 }
 
 test "every byte of a megabyte cartridge is in its bank" {
-  cartridge = made_up_cartridge(1 << 20)
-  var bus = each(Constructor.all).make_bus(cartridge)
+  var bus = recording_bus(megabyte, each(Constructor.all))
   for bank in 0..64 {
     select_bank(edit bus, bank)
-    expect read_window(edit bus, 0x8000) == cartridge[bank * 0x4000..(bank + 1) * 0x4000]
+    expect read_window(edit bus, 0x8000) == megabyte[bank * 0x4000..(bank + 1) * 0x4000]
   }
 
-  expect read_window(edit bus, 0xc000) == cartridge[..0x4000]
+  expect read_window(edit bus, 0xc000) == megabyte[..0x4000]
 }
 
 test "a cartridge of any size reads as itself, and then as FF" {
@@ -43,7 +41,7 @@ test "a cartridge of any size reads as itself, and then as FF" {
 test "a cartridge that's handed over reads as itself and then as FF, and leaves RAM all zeros" {
   size = each(0, 1, 0x2000, 0x3_ffff, 0x4_0000, 0x4_0001, 0x4_1fff, 0x4_2000, 0x4_2001)
   var expected = made_up_cartridge(size)
-  var bus = Constructor.from_list.make_bus(expected)
+  var bus = recording_bus(expected, :from_list)
   for address in 0..0x6000 { expect bus.read(u16(address)) == 0 }
   for address in 0..0x7000 { bus.write(u16(address), 0xfe) }
 

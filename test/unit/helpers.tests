@@ -1,6 +1,6 @@
+// What the unit tests share, beyond what the scripts use too, which is in test/support/.
 import phrasebus { Bus, Device, RestoreError, Savable }
-import phrasebus/display { Display }
-import phrasebus/keypad { Keypad }
+import /test/support/buses { Constructor, Phrasebook, new_bus }
 
 pub type Access = read(u8) | write(u8, u8)
 
@@ -29,40 +29,25 @@ pub Recorder is Savable {
 
 pub type RecordingBus = Bus<Recorder, Recorder>
 
-pub fn recording_bus(cartridge: [u8]) -> RecordingBus {
-  Bus.new(cartridge, Recorder {}, Recorder {})
+pub fn recording_bus(cartridge: [u8], constructor: Constructor = :new) -> RecordingBus {
+  constructor.make_bus(cartridge, Recorder {}, Recorder {})
 }
 
-pub type Constructor = new | from_list
-
-pub fn Constructor.make_bus(self, cartridge: [u8]) -> RecordingBus {
-  @make_bus_with(cartridge, Recorder {}, Recorder {})
-}
-
-pub fn Constructor.make_bus_with<Keys: Device, Screen: Device>(
-  self,
-  cartridge: [u8],
-  take keypad: Keys,
-  take display: Screen,
-) -> Bus<Keys, Screen> {
-  match self {
-    :new => Bus.new(cartridge, keypad, display)
-    :from_list => Bus.from_list(cartridge, keypad, display)
-  }
-}
+// A test that calls this runs once for each way to make a bus.
+pub fn each_bus(cartridge: [u8]) -> Phrasebook { new_bus(cartridge, each(Constructor.all)) }
 
 // Makes a cartridge in which no byte is FF, and pages that are near each other all differ.
 pub fn made_up_cartridge(size: Size) -> List<u8> { List.filled_by(size, at => u8(at % 251)) }
 
-pub fn select_bank(edit bus: RecordingBus, bank: Int) {
-  bus.write(0x7000, u8(bank % 256))
-  bus.write(0x7001, u8(bank / 256))
+pub const megabyte: List<u8> = made_up_cartridge(1 << 20)
+
+pub fn write_all(edit bus: Phrasebook, writes: [(u16, u8)]) {
+  for (address, value) in writes { bus.write(address, value) }
 }
 
-pub type Phrasebook = Bus<Keypad, Display>
-
-pub fn new_bus(cartridge: [u8], constructor: Constructor = :new) -> Phrasebook {
-  constructor.make_bus_with(cartridge, Keypad.new(), Display.new())
+// Passes the bytes on without testing them, and fails if any press does.
+pub fn press_all(edit bus: Phrasebook, bytes: [u8]) {
+  for byte in bytes { bus.keypad.press(byte) }
 }
 
 pub fn read_all(edit bus: Phrasebook, addresses: [u16]) -> List<u8> {

@@ -1,39 +1,30 @@
 // Presses keys as an emulator does, and reads them back through the bus.
-import phrasebus { Bus }
-import phrasebus/display { Display }
-import phrasebus/keypad { Full, Keypad }
-
-type Phrasebook = Bus<Keypad, Display>
+import phrasebus/keypad { Full }
+import /test/support/buses { Phrasebook, new_bus }
+import ./helpers { press_all }
 
 const sixteen_keys: List<u8> = List.filled_by(16, at => u8(at + 1))
-
-fn new_bus() -> Phrasebook { Bus.new([], Keypad.new(), Display.new()) }
-
-// Passes the bytes on without testing them, and fails if any press does.
-fn press_all(edit bus: Phrasebook, bytes: [u8]) {
-  for byte in bytes { bus.keypad.press(byte) }
-}
 
 fn read_keys(edit bus: Phrasebook, count: Size) -> List<u8> {
   List.filled_by(count, _ => bus.read(0x7101))
 }
 
 test "pressing 0 succeeds, and leaves no key waiting" {
-  var bus = new_bus()
+  var bus = new_bus([])
   press_all(edit bus, [0])
   expect bus.read(0x7100) == 0
   expect bus.read(0x7101) == 0
 }
 
 test "the keys on either side of a 0 are kept" {
-  var bus = new_bus()
+  var bus = new_bus([])
   press_all(edit bus, [0x61, 0, 0x62])
   expect bus.read(0x7100) == 2
   expect read_keys(edit bus, 3) == [0x61, 0x62, 0]
 }
 
 test "a 0 takes none of the 16 places" {
-  var bus = new_bus()
+  var bus = new_bus([])
   press_all(edit bus, [0; 20])
   press_all(edit bus, sixteen_keys)
   expect bus.read(0x7100) == 16
@@ -41,7 +32,7 @@ test "a 0 takes none of the 16 places" {
 }
 
 test "a full keypad ignores a 0, and still refuses a key" {
-  var bus = new_bus()
+  var bus = new_bus([])
   press_all(edit bus, sixteen_keys)
   press_all(edit bus, [0])
   expect bus.keypad.press(0xff) fails Full {}
@@ -50,7 +41,7 @@ test "a full keypad ignores a 0, and still refuses a key" {
 }
 
 test "a 0 doesn't take the place that a read has freed" {
-  var bus = new_bus()
+  var bus = new_bus([])
   press_all(edit bus, sixteen_keys)
   expect bus.read(0x7101) == 1
   press_all(edit bus, [0, 0xff])
@@ -59,7 +50,7 @@ test "a 0 doesn't take the place that a read has freed" {
 }
 
 test "a caller can test its bytes with KeyCode.of, and press those that are keys" {
-  var bus = new_bus(), refused = List<u8>()
+  var bus = new_bus([]), refused = List<u8>()
   bytes: List<u8> = [0x61, 0, 0xff]
   for byte in bytes {
     if keypad.KeyCode.of(byte) is some(key) { bus.keypad.press(key) } else { refused.push(byte) }

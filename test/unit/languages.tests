@@ -1,7 +1,8 @@
 // Moves saves between cartridges that carry their own checksums.
 import codec
 import crc
-import ./helpers { Constructor, expect_refusal, inverted, new_bus, read_all }
+import /test/support/buses { Constructor, new_bus }
+import ./helpers { expect_refusal, inverted, read_all }
 
 const mebibyte = 1 << 20
 const french = "Bonjour"

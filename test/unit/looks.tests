@@ -1,17 +1,7 @@
 // Looks at a bus as a debugger would.
-import phrasebus { Bus, Device }
-import phrasebus/display { Display }
-import phrasebus/keypad { Keypad }
-import ./helpers { Constructor, made_up_cartridge }
-
-type Phrasebook = Bus<Keypad, Display>
-
-const megabyte: List<u8> = made_up_cartridge(1 << 20)
-
-// A test that calls this runs once for each way to make a bus.
-fn each_bus(cartridge: [u8]) -> Phrasebook {
-  each(Constructor.all).make_bus_with(cartridge, Keypad.new(), Display.new())
-}
+import phrasebus { Device }
+import /test/support/buses { Constructor }
+import ./helpers { each_bus, megabyte, recording_bus }
 
 test "a look shows RAM through every mirror, even a stored FF" {
   var bus = each_bus(megabyte)
@@ -118,7 +108,7 @@ test "a look gives none at the supplied devices' registers that hold nothing" {
 }
 
 test "a device that offers nothing shows as none, and sees no access" {
-  bus = each(Constructor.all).make_bus(megabyte)
+  bus = recording_bus(megabyte, each(Constructor.all))
   for address in 0x7100..=0x72ff { expect bus.look(u16(address)) is none }
   expect bus.keypad.log.is_empty() and bus.display.log.is_empty()
 }
@@ -138,7 +128,7 @@ Dial is Device {
 }
 
 test "a look shows what my own devices offer" {
-  bus = each(Constructor.all).make_bus_with([], Dial { setting: 0 }, Dial { setting: 5 })
+  bus = each(Constructor.all).make_bus([], Dial { setting: 0 }, Dial { setting: 5 })
   expect bus.look(0x7100) == 0 and bus.look(0x71ff) == 0xff
   expect bus.look(0x7200) == 5 and bus.look(0x72ff) == 4
 }

@@ -1,6 +1,7 @@
 // Compares the bus with a plain version, which has no page table and calls none of its code.
 import /bench/processor { Machine, Processor, bank_count }
-import ./helpers { Constructor, Recorder, RecordingBus, made_up_cartridge, recording_bus }
+import /test/support/buses { Constructor }
+import ./helpers { Recorder, RecordingBus, made_up_cartridge, recording_bus }
 
 type PlainBus {
   cartridge: List<u8>,
@@ -90,7 +91,7 @@ test "the bus agrees with a plain version" (size: u16, is_shortened: Bool, steps
 
 test "so does one that reuses a large list, near its end" (extra: u16, steps: List<Step>) {
   cartridge = longest_cartridge[..0x4_0000 + Int(extra)]
-  compare(Constructor.from_list.make_bus(cartridge), cartridge, 15, steps)
+  compare(recording_bus(cartridge, :from_list), cartridge, 15, steps)
 }
 
 // Takes the steps on both versions. A `switch` or a `look_in` counts its bank from `first_bank`,
@@ -155,7 +156,7 @@ SideBySide is Machine {
 
 test "the bus agrees with a plain version through the benchmark's session" {
   cartridge = made_up_cartridge(bank_count * 0x4000)
-  bus = each(Constructor.all).make_bus(cartridge)
+  bus = recording_bus(cartridge, each(Constructor.all))
   var both = SideBySide { bus, plain: PlainBus { cartridge } }
   var processor = Processor.new(1)
   processor.run(edit both, 1_000_000)

@@ -2,7 +2,7 @@
 import phrasebus { Bus, Device, Savable }
 import phrasebus/display { Display }
 import phrasebus/keypad { Keypad }
-import ./helpers { made_up_cartridge }
+import ./helpers { made_up_cartridge, megabyte }
 
 // Holds the last byte that was written to it. Its counts aren't saved, and it won't take back FF.
 // It's `unique`, since a device shouldn't have to be copied to take part.
@@ -31,7 +31,7 @@ Latch is Savable {
 }
 
 test "if my display refuses, the keypad and RAM stay as they were, and it sees no access" {
-  var bus = Bus.new(made_up_cartridge(1 << 20), Keypad.new(), Latch {})
+  var bus = Bus.new(megabyte, Keypad.new(), Latch {})
   bus.write(0x7200, 7)
   good = bus.save()
   bus.write(0x7200, 0xff)

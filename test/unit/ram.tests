@@ -1,4 +1,5 @@
-import ./helpers { Constructor, made_up_cartridge, recording_bus, select_bank }
+import /test/support/buses { Constructor, select_bank }
+import ./helpers { made_up_cartridge, recording_bus }
 
 test "RAM starts as zeros" {
   var bus = recording_bus([])
@@ -38,7 +39,7 @@ test "unmapped addresses read as FF, and ignore writes" {
 }
 
 test "RAM survives bank switches, and accesses to every other address" {
-  var bus = each(Constructor.all).make_bus(made_up_cartridge(0x4_0000))
+  var bus = recording_bus(made_up_cartridge(0x4_0000), each(Constructor.all))
   for address in 0..0x2000 { bus.write(u16(address), u8(address % 241 + 1)) }
   for bank in [0, 1, 15, 16, 0xffff] {
     select_bank(edit bus, bank)

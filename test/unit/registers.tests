@@ -1,6 +1,6 @@
-import phrasebus { Bus }
 import phrasebus/display { Display }
 import phrasebus/keypad { Keypad }
+import /test/support/buses { Constructor }
 import ./helpers { Access, made_up_cartridge, recording_bus }
 
 test "accesses reach their own device once each, in order, even if they repeat" {
@@ -39,7 +39,7 @@ test "a new bus keeps the keys and the text that its devices already had" {
   pad.press('i')
   screen.write(1, '>')
   cartridge = made_up_cartridge(each(0x4000, 0x4_0000))
-  var bus = each(Bus.new(cartridge, pad, screen), Bus.from_list(cartridge, pad, screen))
+  var bus = each(Constructor.all).make_bus(cartridge, pad, screen)
   expect bus.read(0x7100) == 2
   for _ in 0..2 { bus.write(0x7201, bus.read(0x7101)) }
   expect bus.display.line(0).trim_end() == ">hi"

@@ -3,22 +3,15 @@ import crc
 import phrasebus { RestoreError }
 import xxh
 import phrasebus/keypad { Full }
-import ./helpers {
-  Constructor, Phrasebook, expect_refusal, inverted, made_up_cartridge, new_bus, read_all,
-}
-
-const megabyte: List<u8> = made_up_cartridge(1 << 20)
-
-fn write_all(edit bus: Phrasebook, writes: [(u16, u8)]) {
-  for (address, value) in writes { bus.write(address, value) }
-}
+import /test/support/buses { Constructor, Phrasebook, new_bus }
+import ./helpers { each_bus, expect_refusal, inverted, megabyte, press_all, read_all, write_all }
 
 // Has something to save in RAM, the bank number and both devices.
 fn bus_in_use(constructor: Constructor = :new) -> Phrasebook {
   var bus = new_bus(megabyte, constructor)
   write_all(edit bus, [(0x0010, 0x5a), (0x5fff, 0xa5), (0x7000, 0x3f)])
   write_all(edit bus, [(0x7201, 0x48), (0x7201, 0x69)])
-  for key in 0x61..=0x63 { bus.keypad.press(u8(key)) }
+  press_all(edit bus, [0x61, 0x62, 0x63])
   expect bus.read(0x7101) == 0x61
   bus
 }
@@ -32,7 +25,7 @@ fn expect_answers_of_bus_in_use(edit bus: Phrasebook) {
 }
 
 test "saving changes nothing, and a bus that was made either way picks up from the save" {
-  var bus = bus_in_use(each(Constructor.all)), other = new_bus(megabyte, each(Constructor.all))
+  var bus = bus_in_use(each(Constructor.all)), other = each_bus(megabyte)
   save = bus.save()
   expect bus.save() == save and save.size <= 8400
   expect_answers_of_bus_in_use(edit bus)
@@ -53,7 +46,7 @@ test "a restore undoes all that came after the save, as often as it's asked to" 
 }
 
 test "a full keypad and a missing bank are saved, whatever led to them" {
-  var wrapped = new_bus(megabyte), direct = new_bus(megabyte, each(Constructor.all))
+  var wrapped = new_bus(megabyte), direct = each_bus(megabyte)
   for key in 0x01..=0x10 { wrapped.keypad.press(u8(key)) }
   for _ in 0..5 { _ = wrapped.read(0x7101) }
   for key in 0x11..=0x15 { wrapped.keypad.press(u8(key)) }
@@ -88,7 +81,7 @@ test "a save is refused with any other cartridge, though damage is reported firs
     megabyte + [0xff],
     [],
   ] {
-    var bus = new_bus(cartridge, each(Constructor.all))
+    var bus = each_bus(cartridge)
     expect_refusal(edit bus, save, :other_cartridge)
     expect read_all(edit bus, [0x0010, 0x7000]) == [0, 0]
     expect_refusal(edit bus, save[..save.size - 1], :damaged)
@@ -96,7 +89,7 @@ test "a save is refused with any other cartridge, though damage is reported firs
 }
 
 test "a bus with an empty cartridge can be saved and restored" {
-  var bus = new_bus([]), other = new_bus([], each(Constructor.all))
+  var bus = new_bus([]), other = each_bus([])
   bus.write(0x2000, 1)
   other.restore(bus.save())
   expect read_all(edit other, [0x0000, 0x8000, 0xc000]) == [1, 0xff, 0xff]
