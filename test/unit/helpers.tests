@@ -1,5 +1,5 @@
 // What the unit tests share, beyond what the scripts use too, which is in test/support/.
-import phrasebus { Bus, Device, RestoreError, Savable }
+import phrasebus { Bus, Device, Savable }
 import /test/support/buses { Constructor, Phrasebook, new_bus }
 
 pub type Access = read(u8) | write(u8, u8)
@@ -52,21 +52,4 @@ pub fn press_all(edit bus: Phrasebook, bytes: [u8]) {
 
 pub fn read_all(edit bus: Phrasebook, addresses: [u16]) -> List<u8> {
   addresses.map(address => bus.read(address))
-}
-
-pub fn expect_refusal(edit bus: Phrasebook, bytes: [u8], reason: RestoreError) {
-  before = bus.save()
-  bus.restore(bytes) catch e {
-    expect e == reason
-    expect bus.save() == before
-    return
-  }
-
-  panic("the bytes were restored")
-}
-
-pub fn inverted(bytes: [u8], at: Int) -> List<u8> {
-  var changed = copy bytes
-  changed[at] = ~changed[at]
-  changed
 }

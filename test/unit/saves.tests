@@ -4,17 +4,8 @@ import phrasebus { RestoreError }
 import xxh
 import phrasebus/keypad { Full }
 import /test/support/buses { Constructor, Phrasebook, new_bus }
-import ./helpers { each_bus, expect_refusal, inverted, megabyte, press_all, read_all, write_all }
-
-// Has something to save in RAM, the bank number and both devices.
-fn bus_in_use(constructor: Constructor = :new) -> Phrasebook {
-  var bus = new_bus(megabyte, constructor)
-  write_all(edit bus, [(0x0010, 0x5a), (0x5fff, 0xa5), (0x7000, 0x3f)])
-  write_all(edit bus, [(0x7201, 0x48), (0x7201, 0x69)])
-  press_all(edit bus, [0x61, 0x62, 0x63])
-  expect bus.read(0x7101) == 0x61
-  bus
-}
+import ./helpers { each_bus, megabyte, read_all, write_all }
+import ./save_helpers { bus_in_use, expect_refusal, inverted }
 
 fn expect_answers_of_bus_in_use(edit bus: Phrasebook) {
   expect read_all(edit bus, [0x4010, 0x1fff, 0x0011]) == [0x5a, 0xa5, 0]
@@ -63,14 +54,6 @@ test "a full keypad and a missing bank are saved, whatever led to them" {
   expect read_all(edit bus, [0x7000, 0x7001, 0x8000, 0x0010, 0x7200]) == [0x34, 0x12, 0xff, 0, 0x3f]
   for key in 0x06..=0x15 { expect bus.read(0x7101) == key }
   expect bus.read(0x7101) == 0
-}
-
-test "a save that's cut short, lengthened or changed in one byte is refused as damaged" {
-  save = bus_in_use().save()
-  var bus = new_bus(megabyte)
-  for size in 0..save.size { expect_refusal(edit bus, save[..size], :damaged) }
-  expect_refusal(edit bus, save + [0], :damaged)
-  for at in 0..save.size { expect_refusal(edit bus, inverted(save, at), :damaged) }
 }
 
 test "a save is refused with any other cartridge, though damage is reported first" {
