@@ -247,7 +247,7 @@ bench/session.stet times an emulator's session over a 16 MiB cartridge, and says
 
 Registers and unmapped addresses take a slower path. So do the last 16 KiB of a cartridge of 256 KiB or more that was given to `Bus.from_list`, which take about twice as long to read.
 
-Making a bus goes through the cartridge once, for its checksum and its hash. No save or restore reads it again. **In an optimized native build,** making a bus of 1 GiB takes under a second, and so do 10,000 saves and 10,000 restores. In bench/rewind.stet, `Bus.from_list` took about 0.2 s and `Bus.new` 0.4 s, and the saves and restores took about 10 ms, with 1 MiB or 1 GiB. A build that isn't optimized, as from `stet run`, takes nearly a second for those, and several seconds to make a bus of 1 GiB.
+Making a bus goes through the cartridge once, for its checksum and its hash. No save or restore reads it again. **In an optimized native build,** making a bus of 1 GiB takes under a second, and so do 10,000 saves and 10,000 restores. In test/optimized.sh, `Bus.from_list` took about 0.2 s and `Bus.new` 0.4 s, and the saves and restores took about 10 ms, with 1 MiB or 1 GiB. A build that isn't optimized, as from `stet run`, takes nearly a second for those, and several seconds to make a bus of 1 GiB.
 
 **Saving, restoring and making a bus are far slower in JavaScript,** even in a release, and those limits don't hold there. 10,000 saves and 10,000 restores took 4 to 7 s, and making a bus took about 1 s for 64 MiB. If that matters, build for Wasm instead, with `stet release --lib wasm`. There each took under 0.1 s.
 
@@ -292,7 +292,7 @@ To check your own native program and devices, put `claim terminates`, `claim nev
 ## What's only tested
 - **Constant time.** test/constant_work.sh counts the work of reading and writing every address under four banks, and of looking at them, and expects exactly the same count for small cartridges as for one of 256 MiB. That leaves out the cache, so scattered reads of a large cartridge still take longer.
 - **Speed.** test/hundred_million.stet gives each hundred million accesses 10 seconds, on a bus from each of `Bus.new` and `Bus.from_list`.
-- **The cost of saves.** test/largest_save.sh gives 10,000 saves and 10,000 restores one second, with 1 MiB and with 1 GiB, on a bus that's made each way. It gives making each of those one second too, at the best of three tries. That's all in an optimized native build.
+- **The cost of saves.** test/optimized.sh gives 10,000 saves and 10,000 restores one second, with 1 MiB and with 1 GiB, on a bus that's made each way. It gives making each of those one second too, at the best of three tries. That's all in an optimized native build.
 - **Cartridges that carry their own checksums.** test/unit/languages.tests tries generated pairs, with three kinds of CRC-64 and two of CRC-32, of parts or of the whole.
 - **Saves with devices of your own.** test/unit/own_devices.tests tries parts of up to 128 KiB, a refusal by either device, and one that takes over the supplied keypad's part.
 - **Looks with devices of your own.** test/unit/looks.tests tries one that shows its registers, and one that doesn't.

@@ -3,21 +3,22 @@
 # It's counted by `stet eval --cost`, since a time would also depend on the cache and on other load.
 set -eu
 
-# An access takes about 13 units. This catches work that's large for any cartridge, such as a bank
-# switch that copies its bank.
-max_work_per_access=100
+# A call is one read, write or look, and takes 15 to 25 units. This catches work that's large for
+# any cartridge, such as a bank switch that copies its bank.
+max_work_per_call=100
 
 fail() { echo "$1" >&2; exit 1; }
 
-# Runs the function `$load` with these arguments, and sets `work` and `accesses`.
+# Runs the function `$load` with these arguments, and sets `work` and `calls`.
 measure() {
-  report=$(stet eval bench/sweep.stet --cost --json "$load(:$1, $2, $3)") || fail "$report"
+  report=$(stet eval test/constant_work/loads.stet --cost --json "$load(:$1, $2, $3)") ||
+    fail "$report"
   work=$(echo "$report" | sed -n 's/.*"ending":"finished","work":\([0-9]*\).*/\1/p')
-  accesses=$(echo "$report" | sed -n 's/.*"results":\["\([0-9]*\)"\].*/\1/p')
-  [ -n "$work" ] && [ -n "$accesses" ] || fail "the sweep gave no counts: $report"
+  calls=$(echo "$report" | sed -n 's/.*"results":\["\([0-9]*\)"\].*/\1/p')
+  [ -n "$work" ] && [ -n "$calls" ] || fail "$load gave no counts: $report"
 }
 
-# Takes a function of bench/sweep.stet, a constructor, and then the cartridges' sizes in banks.
+# Takes a function of loads.stet, a constructor, and then the cartridges' sizes in banks.
 compare() {
   load=$1 constructor=$2 expected=
   shift 2
@@ -26,10 +27,10 @@ compare() {
     setup=$work
     measure "$constructor" "$banks" 1
     work=$((work - setup))
-    echo "$load, Bus.$constructor, $banks banks: $work units of work in $accesses accesses"
+    echo "$load, Bus.$constructor, $banks banks: $work units of work in $calls calls"
 
-    [ "$work" -gt "$accesses" ] || fail "the accesses weren't counted"
-    [ "$work" -le $((accesses * max_work_per_access)) ] || fail "an access does too much work"
+    [ "$work" -gt "$calls" ] || fail "the calls weren't counted"
+    [ "$work" -le $((calls * max_work_per_call)) ] || fail "a call does too much work"
     [ "$work" -eq "${expected:=$work}" ] || fail "the work depends on the cartridge's size"
   done
 }

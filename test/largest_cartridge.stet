@@ -4,6 +4,7 @@ import phrasebus { Bus }
 import phrasebus/display { Display }
 import phrasebus/keypad { Keypad }
 import /test/support/buses { Constructor, Phrasebook, new_bus, select_bank }
+import /test/support/cartridges { zeros_ending_in }
 
 const gibibyte = 1 << 30
 
@@ -55,9 +56,7 @@ fn looks_show_every_bank(bus: Phrasebook, bytes: [u8]) -> Bool {
 }
 
 fn finds_lone_last_byte(constructor: Constructor) -> Bool {
-  var cartridge = List.filled(gibibyte, u8(0))
-  cartridge[gibibyte - 1] = 0x42
-  bus = new_bus(cartridge, constructor)
+  bus = new_bus(zeros_ending_in(0x42, gibibyte), constructor)
   bus.look(0xbfff, bank: 0xffff) == 0x42 and bus.look(0xbfff) == 0
 }
 

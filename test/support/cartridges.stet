@@ -8,3 +8,9 @@ pub fn block(text: Str, size: Size, filler: u8 = 0) -> List<u8> {
   bytes.store_le64(size - 8, crc.crc64(0, bytes[..size - 8]))
   bytes
 }
+
+pub fn zeros_ending_in(last_byte: u8, size: Size) -> List<u8> {
+  var cartridge = List.filled(size, u8(0))
+  cartridge[size - 1] = last_byte
+  cartridge
+}
