@@ -1,5 +1,5 @@
 import codec
-import crc
+import /test/support/cartridges { seal }
 import ./fingerprint { Fingerprint }
 
 const sample_ram: List<u8> = List.filled_by(0x2000, at => u8(at % 251))
@@ -10,11 +10,6 @@ fn sample(version: Version, keypad: [u8], display: [u8]) -> Contents {
   var cartridge = Fingerprint.of_cartridge("123456789")
   if version == 1 { cartridge.hash = none }
   Contents { cartridge, bank: 0x1234, ram: sample_ram, keypad, display }
-}
-
-// Mends the checksum, so that a change has to be caught some other way.
-fn reseal(edit save: [u8]) {
-  save.store_le64(save.size - 8, crc.crc64(0, save[..save.size - 8]))
 }
 
 // The checksums came from another program. If this fails, people's files no longer open.
@@ -44,14 +39,14 @@ test "a device's part can be empty, or longer than sixteen bits can count" {
 test "another mark or version is refused, even with the right checksum" {
   var save = encode(sample(each(1, 2), "ab", "xyz"))
   save[each(0..8)] ^= each(u8(1), 3, 0xff)
-  reseal(edit save)
+  seal(edit save)
   expect decode(save) is none
 }
 
 test "an unknown version is refused at either version's length, even with the right checksum" {
   var save = encode(sample(each(1, 2), "ab", "xyz"))
   save[7] = each(u8(0), 3, 0xff)
-  reseal(edit save)
+  seal(edit save)
   expect decode(save) is none
 }
 
@@ -59,7 +54,7 @@ test "a save of the wrong length is refused, even with the right checksum" {
   var save = encode(sample(each(1, 2), "ab", "xyz"))
   size = save.size + each(-8, -6, -5, -1, 1, 8)
   if size < save.size { save.truncate(size) } else { save.grow_to(size, 0) }
-  reseal(edit save)
+  seal(edit save)
   expect decode(save) is none
 }
 
@@ -68,6 +63,6 @@ test "sizes that only add up by wrapping around are refused" {
   keypad_size = each(u64(6), 1 << 56, 1 << 63, u64.max_value())
   save.store_le64(8, keypad_size)
   save.store_le64(16, 5 -% keypad_size)
-  reseal(edit save)
+  seal(edit save)
   expect decode(save) is none
 }

@@ -7,6 +7,7 @@ import /test/support/buses { Constructor, Phrasebook, new_bus, select_bank }
 import /test/support/cartridges { zeros_ending_in }
 
 const gibibyte = 1 << 30
+const too_large = "the cartridge has 1073741825 bytes, but bank numbers only reach 1073741824"
 
 // Every four bytes hold their own position, so no two pages are alike.
 fn made_up_cartridge(size: Size) -> List<u8> {
@@ -19,7 +20,7 @@ fn is_refused(take cartridge: List<u8>) -> Bool {
   size = cartridge.size
   _ = Bus.new(cartridge, Keypad.new(), Display.new()) catch copying {
     _ = Bus.from_list(cartridge, Keypad.new(), Display.new()) catch reusing {
-      return copying.size == size and reusing.size == size
+      return [copying, reusing].all(refusal => refusal.size == size and "{refusal}" == too_large)
     }
 
     return false
@@ -62,7 +63,7 @@ fn finds_lone_last_byte(constructor: Constructor) -> Bool {
 
 fn main() -> u8 {
   if not is_refused(List.filled(gibibyte + 1, u8(0))) {
-    Log.line("a cartridge of more than 1 GiB wasn't refused")
+    Log.line("a cartridge of more than 1 GiB wasn't refused, or not in the right words")
     return 1
   }
 

@@ -1,9 +1,9 @@
 // Damages saves of both versions.
 import /test/support/buses { Constructor, Phrasebook, new_bus }
-import /test/support/cartridges { block }
-import ./helpers { megabyte }
+import /test/support/cartridges { block, seal }
+import ./helpers { each_bus, megabyte }
 import ./save_helpers {
-  bus_in_use, expect_refusal, french, inverted, make_save, mebibyte, old_save,
+  blank_save, bus_in_use, expect_refusal, french, inverted, make_save, mebibyte, old_save,
 }
 
 // Cuts the save short at each size, lengthens it, inverts each byte, and tries each other version.
@@ -31,4 +31,11 @@ test "an old or a new save is refused if it's damaged, or given another version"
   save = if each(true, false) { old_save() } else { make_save(cartridge, constructor) }
   var bus = new_bus(cartridge, constructor)
   expect_damage_refused(edit bus, save)
+}
+
+test "a change to the cartridge's checksum or hash is damage, until the save is sealed again" {
+  var bus = each_bus([]), save = inverted(blank_save(), each(32, 8299))
+  expect_refusal(edit bus, save, :damaged)
+  seal(edit save)
+  expect_refusal(edit bus, save, :other_cartridge)
 }

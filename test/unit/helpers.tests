@@ -41,6 +41,9 @@ pub fn made_up_cartridge(size: Size) -> List<u8> { List.filled_by(size, at => u8
 
 pub const megabyte: List<u8> = made_up_cartridge(1 << 20)
 
+// It ends just after the first page of bank 16, which is in the part that `from_list` keeps apart.
+pub const ragged_cartridge: List<u8> = made_up_cartridge(0x4_2001)
+
 pub fn write_all(edit bus: Phrasebook, writes: [(u16, u8)]) {
   for (address, value) in writes { bus.write(address, value) }
 }

@@ -60,3 +60,14 @@ test "a caller can test its bytes with KeyCode.of, and press those that are keys
   expect bus.read(0x7100) == 2
   expect read_keys(edit bus, 2) == [0x61, 0xff]
 }
+
+test "a 17th key's failure says how many are waiting" {
+  var bus = new_bus([])
+  press_all(edit bus, sixteen_keys)
+  bus.keypad.press(17) catch full {
+    expect "{full}" == "the keypad already has 16 keys waiting"
+    return
+  }
+
+  panic("the key was taken")
+}

@@ -71,3 +71,6 @@ pub fn old_save() -> List<u8> {
   save.extend([0x7c, 0x38, 0x8d, 0x26, 0x31, 0x41, 0xe8, 0x03])
   save
 }
+
+// The save of a new bus with an empty cartridge.
+pub fn blank_save() -> List<u8> { new_bus([]).save() }

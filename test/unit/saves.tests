@@ -1,11 +1,12 @@
 // Saves and restores a bus that has the supplied devices.
+import codec
 import crc
 import phrasebus { RestoreError }
 import xxh
 import phrasebus/keypad { Full }
 import /test/support/buses { Constructor, Phrasebook, new_bus }
-import ./helpers { each_bus, megabyte, read_all, write_all }
-import ./save_helpers { bus_in_use, expect_refusal, inverted }
+import ./helpers { each_bus, megabyte, press_all, ragged_cartridge, read_all, write_all }
+import ./save_helpers { blank_save, bus_in_use, expect_refusal, inverted }
 
 fn expect_answers_of_bus_in_use(edit bus: Phrasebook) {
   expect read_all(edit bus, [0x4010, 0x1fff, 0x0011]) == [0x5a, 0xa5, 0]
@@ -46,7 +47,7 @@ test "a full keypad and a missing bank are saved, whatever led to them" {
   write_all(edit wrapped, writes)
   write_all(edit direct, writes)
   save = wrapped.save()
-  expect save == direct.save() and save.size <= 8400
+  expect save == direct.save() and save.size == 8331
 
   var bus = bus_in_use()
   bus.restore(save)
@@ -76,6 +77,38 @@ test "a bus with an empty cartridge can be saved and restored" {
   bus.write(0x2000, 1)
   other.restore(bus.save())
   expect read_all(edit other, [0x0000, 0x8000, 0xc000]) == [1, 0xff, 0xff]
+}
+
+test "a new bus with an empty cartridge always gives the same bytes" {
+  save = each_bus([]).save()
+  expect save.size == 8315
+  expect codec.hex(save.last_items(16)) == "99e9d85137db46ef" + "4ebdae47dbdd497a"
+}
+
+test "what was done and then undone leaves no trace in a save" {
+  var bus = each_bus([])
+  press_all(edit bus, [0x61, 0x62])
+  write_all(edit bus, [(0x7100, 0), (0x7201, 0x48), (0x7202, 0)])
+  write_all(edit bus, [(0x0010, 0x5a), (0x4010, 0), (0x7001, 0x12), (0x7001, 0)])
+  expect bus.save() == blank_save()
+}
+
+test "an empty cartridge reads like the single byte FF, but a look or a save tells them apart" {
+  var empty = each_bus([]), single = each_bus([0xff])
+  expect empty.read(0xc000) == 0xff and single.read(0xc000) == 0xff
+  expect empty.look(0xc000) is none and single.look(0xc000) == 0xff
+  expect_refusal(edit empty, single.save(), :other_cartridge)
+  expect_refusal(edit single, empty.save(), :other_cartridge)
+}
+
+test "a restore brings back a last bank that's cut short, and a control code on the display" {
+  var saved = each_bus(ragged_cartridge), bus = each_bus(ragged_cartridge)
+  write_all(edit saved, [(0x7000, 0x10), (0x7201, 0x1b), (0x7200, 0)])
+  bus.restore(saved.save())
+  expect read_all(edit bus, [0x8000, 0xa000, 0xa001]) == [0x64, 0x09, 0xff]
+  expect bus.look(0xa000) == 0x09 and bus.look(0xa001) is none
+  expect bus.look(0x7201) == 0x1b
+  expect bus.display.line(0) == "�" + " ".repeat(31)
 }
 
 // Follows README.md's layout, with RAM full of 7s, bank 1, and any bytes for the devices.
