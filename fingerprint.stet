@@ -6,8 +6,8 @@ must not panic
 
 // The checksum, a CRC-64, is certain to change with any one byte. But a block that ends in its own
 // CRC-64 leaves it the same whatever the block holds. The hash, an XXH64, has no such blind spot,
-// and no such certainty. Only a save of version 1 has no hash.
-pub data Fingerprint { size: u64, checksum: u64, hash: u64? }
+// and no such certainty.
+pub data Fingerprint { size: u64, checksum: u64, hash: u64 }
 
 // A piece this small is still in the cache for the second sum, so the cartridge is fetched once.
 const piece_size = 0x4000
@@ -30,11 +30,4 @@ pub fn Fingerprint.of_cartridge(cartridge: [u8]) -> Fingerprint {
   }
 
   Fingerprint { size: u64(cartridge.size), checksum, hash: hasher.digest() }
-}
-
-// Whether a fingerprint from a save fits a cartridge's, as far as it can tell.
-pub fn Fingerprint.fits(self, cartridge: Fingerprint) -> Bool {
-  @size == cartridge.size
-    and @checksum == cartridge.checksum
-    and (@hash is none or @hash == cartridge.hash)
 }

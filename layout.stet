@@ -25,26 +25,40 @@ const checksum_size = 8
 // The size of a save, less the devices' parts and any hash.
 const fixed_size = devices_at + checksum_size
 
-pub data Contents { cartridge: Fingerprint, bank: u16, ram: [u8], keypad: [u8], display: [u8] }
-  where ram.size == ram_size
+// What a restore puts back, which is the same in each version.
+pub data State { bank: u16, ram: [u8], keypad: [u8], display: [u8] } where ram.size == ram_size
 
-// Writes version 2, unless the fingerprint has no hash.
-pub fn encode(contents: Contents) -> List<u8> {
-  claim is_whole(result) and holds(result, contents)
+// What a save says about its cartridge, which is where the versions differ.
+pub type CartridgeRecord = version_1(SizeAndChecksum) | version_2(Fingerprint)
+pub data SizeAndChecksum { size: u64, checksum: u64 }
+
+pub data Contents { cartridge: CartridgeRecord, state: State }
+
+// Whether the save was made with this cartridge, as far as its version can tell.
+pub fn CartridgeRecord.matches(self, cartridge: Fingerprint) -> Bool {
+  match self {
+    :version_1(saved) => saved.size == cartridge.size and saved.checksum == cartridge.checksum
+    :version_2(saved) => saved == cartridge
+  }
+}
+
+// Writes a save of version 2.
+pub fn encode(cartridge: Fingerprint, state: State) -> List<u8> {
+  claim is_whole(result) and holds(result, Contents { cartridge: :version_2(cartridge), state })
 
   var save = List<u8>()
-  save.reserve_exact(fixed_size + contents.keypad.size + contents.display.size + hash_size)
+  save.reserve_exact(fixed_size + state.keypad.size + state.display.size + hash_size)
   save.extend(mark)
-  save.push(if contents.cartridge.hash is none { 1 } else { 2 })
-  save.put_le64(u64(contents.keypad.size))
-  save.put_le64(u64(contents.display.size))
-  save.put_le64(contents.cartridge.size)
-  save.put_le64(contents.cartridge.checksum)
-  save.put_le16(contents.bank)
-  save.extend(contents.ram)
-  save.extend(contents.keypad)
-  save.extend(contents.display)
-  if contents.cartridge.hash is some(hash) { save.put_le64(hash) }
+  save.push(2)
+  save.put_le64(u64(state.keypad.size))
+  save.put_le64(u64(state.display.size))
+  save.put_le64(cartridge.size)
+  save.put_le64(cartridge.checksum)
+  save.put_le16(state.bank)
+  save.extend(state.ram)
+  save.extend(state.keypad)
+  save.extend(state.display)
+  save.put_le64(cartridge.hash)
   save.put_le64(crc.crc64(0, save))
   save
 }
@@ -72,16 +86,20 @@ pub fn decode(save: [u8]) -> Contents? {
 
   if save.load_le64(checksum_at) != crc.crc64(0, save[..checksum_at]) { return none }
 
+  size = save.load_le64(cartridge_size_at)
+  checksum = save.load_le64(cartridge_checksum_at)
   Contents {
-    cartridge: Fingerprint {
-      size: save.load_le64(cartridge_size_at),
-      checksum: save.load_le64(cartridge_checksum_at),
-      hash: if has_hash { save.load_le64(devices_end) } else { none },
+    cartridge: if has_hash {
+      :version_2(Fingerprint { size, checksum, hash: save.load_le64(devices_end) })
+    } else {
+      :version_1(SizeAndChecksum { size, checksum })
     },
-    bank: save.load_le16(bank_at),
-    ram: save[ram_at..devices_at],
-    keypad: save[devices_at..display_at],
-    display: save[display_at..devices_end],
+    state: State {
+      bank: save.load_le16(bank_at),
+      ram: save[ram_at..devices_at],
+      keypad: save[devices_at..display_at],
+      display: save[display_at..devices_end],
+    },
   }
 }
 
@@ -97,18 +115,24 @@ pub spec fn is_whole(save: [u8]) -> Bool {
 }
 
 pub spec fn holds(save: [u8], contents: Contents) -> Bool {
-  display_at = 8234 + contents.keypad.size
-  devices_end = display_at + contents.display.size
-  save.size == devices_end + (if contents.cartridge.hash is none { 8 } else { 16 })
-    and save[7] == (if contents.cartridge.hash is none { 1 } else { 2 })
-    and save.load_le64(8) == contents.keypad.size
-    and save.load_le64(24) == contents.cartridge.size
-    and save.load_le64(32) == contents.cartridge.checksum
-    and save.load_le16(40) == contents.bank
-    and save[42..8234] == contents.ram
-    and save[8234..display_at] == contents.keypad
-    and save[display_at..devices_end] == contents.display
-    and if contents.cartridge.hash is some(hash) { save.load_le64(devices_end) == hash }
+  state = contents.state
+  display_at = 8234 + state.keypad.size
+  devices_end = display_at + state.display.size
+  save.size == devices_end + (if contents.cartridge is :version_1(_) { 8 } else { 16 })
+    and save.load_le64(8) == state.keypad.size
+    and save.load_le16(40) == state.bank
+    and save[42..8234] == state.ram
+    and save[8234..display_at] == state.keypad
+    and save[display_at..devices_end] == state.display
+    and match contents.cartridge {
+      :version_1(cartridge) => save[7] == 1
+        and save.load_le64(24) == cartridge.size
+        and save.load_le64(32) == cartridge.checksum
+      :version_2(cartridge) => save[7] == 2
+        and save.load_le64(24) == cartridge.size
+        and save.load_le64(32) == cartridge.checksum
+        and save.load_le64(devices_end) == cartridge.hash
+    }
 }
 
 pub proof fn changed_byte_shows(save: [u8], at: Size, byte: u8) {

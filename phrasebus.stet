@@ -15,7 +15,7 @@ pub module
 import crc
 import xxh
 import ./fingerprint { Fingerprint }
-import ./layout { Contents }
+import ./layout
 
 must not panic
 
@@ -250,8 +250,7 @@ pub fn Bus.look(self, address: u16, bank: u16? = none) -> u8? {
 // Returns RAM, the bank number and the devices' state as bytes, for `restore`. They identify the
 // cartridge, but don't hold it.
 pub fn Bus.save<Keys: Savable, Screen: Savable>(self) -> List<u8> {
-  layout.encode(Contents {
-    cartridge: @fingerprint,
+  layout.encode(@fingerprint, layout.State {
     bank: @bank,
     ram: @memory[..ram_size],
     keypad: @keypad.save(),
@@ -266,8 +265,9 @@ pub fn Bus.restore<Keys: Savable, Screen: Savable>(edit self, save: [u8]) fails 
   claim if fails { identical(self, old self) }
   claim @rom() == (old self).rom()
 
-  saved = layout.decode(save) else fail :damaged
-  if not saved.cartridge.fits(@fingerprint) { fail :other_cartridge }
+  contents = layout.decode(save) else fail :damaged
+  if not contents.cartridge.matches(@fingerprint) { fail :other_cartridge }
+  saved = contents.state
   keypad_state = @keypad.decode(saved.keypad) else fail :device_refused
   display_state = @display.decode(saved.display) else fail :device_refused
 
