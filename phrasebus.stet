@@ -237,10 +237,10 @@ pub fn Bus.look(self, address: u16, bank: u16? = none) -> u8? {
 
   match address {
     _ if address < mirrors_end => @memory[@locate(address)]
-    phrasebus.bank_low => u8(@bank & 0xff)
-    phrasebus.bank_high => u8(@bank >> 8)
-    _ if (address & 0xff00) == keypad_base => @keypad.look_at_register(u8(address & 0xff))
-    _ if (address & 0xff00) == display_base => @display.look_at_register(u8(address & 0xff))
+    phrasebus.bank_low => low_byte(@bank)
+    phrasebus.bank_high => high_byte(@bank)
+    _ if is_keypad(address) => @keypad.look_at_register(register_of(address))
+    _ if is_display(address) => @display.look_at_register(register_of(address))
     _ if address >= fixed_window => @look_in_bank(0, address - fixed_window)
     _ if address >= switchable_window => @look_in_bank(bank else @bank, address - switchable_window)
     else => none
@@ -280,24 +280,45 @@ pub fn Bus.restore<Keys: Savable, Screen: Savable>(edit self, save: [u8]) fails 
 // Returns an address's place in `memory`, which is out of range if it has none.
 fn Bus.locate(self, address: u16) -> Int { @pages[address / page_size] + address }
 
+// `look`, `read_elsewhere` and `write_register` each match on the address with these. Decoding it
+// once into a variant would make them branch twice. An optimized native build undoes that, but
+// they'd be up to a third slower in a development build, and up to a tenth in JavaScript.
+
+inline fn is_keypad(address: u16) -> Bool { (address & 0xff00) == keypad_base }
+
+inline fn is_display(address: u16) -> Bool { (address & 0xff00) == display_base }
+
+inline fn register_of(address: u16) -> u8 { low_byte(address) }
+
+inline fn low_byte(word: u16) -> u8 { u8(word & 0xff) }
+
+inline fn high_byte(word: u16) -> u8 { u8(word >> 8) }
+
 // This and `write_register` are apart from `read` and `write`, so that a processor with hundreds of
 // calls only gets the few instructions for memory inlined at each.
 fn Bus.read_elsewhere(edit self, address: u16) -> u8 {
   match address {
-    phrasebus.bank_low => u8(@bank & 0xff)
-    phrasebus.bank_high => u8(@bank >> 8)
-    _ if (address & 0xff00) == keypad_base => @keypad.read(u8(address & 0xff))
-    _ if (address & 0xff00) == display_base => @display.read(u8(address & 0xff))
-    else => @tail.get(@locate(address) - @memory.size) else open_bus
+    phrasebus.bank_low => low_byte(@bank)
+    phrasebus.bank_high => high_byte(@bank)
+    _ if is_keypad(address) => @keypad.read(register_of(address))
+    _ if is_display(address) => @display.read(register_of(address))
+    else => @tail_or_open_bus(address)
   }
+}
+
+// `tail` carries on where `memory` ends, so one range test tells its addresses from the others that
+// `memory` lacks. An unmapped address's place is negative, which is before the tail, and a place
+// beyond the cartridge's end is after it.
+inline fn Bus.tail_or_open_bus(self, address: u16) -> u8 {
+  @tail.get(@locate(address) - @memory.size) else open_bus
 }
 
 fn Bus.write_register(edit self, address: u16, value: u8) {
   match address {
     phrasebus.bank_low => @select_bank((@bank & 0xff00) | value)
     phrasebus.bank_high => @select_bank((u16(value) << 8) | (@bank & 0xff))
-    _ if (address & 0xff00) == keypad_base => @keypad.write(u8(address & 0xff), value)
-    _ if (address & 0xff00) == display_base => @display.write(u8(address & 0xff), value)
+    _ if is_keypad(address) => @keypad.write(register_of(address), value)
+    _ if is_display(address) => @display.write(register_of(address), value)
     else => {}
   }
 }
