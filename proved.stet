@@ -121,8 +121,9 @@ pub fn press_then_take_keys(edit bus: Bus<Keypad, Display>, bytes: [u8]) -> List
   count_then_take_keys(edit bus).1
 }
 
-fn power_on(cartridge: [u8], is_reused: Bool) -> Bus<Keypad, Display> {
-  if is_reused {
+// Makes a bus by `Bus.from_list` or by `Bus.new`, so a claim that takes the flag covers both.
+fn power_on(cartridge: [u8], uses_from_list: Bool) -> Bus<Keypad, Display> {
+  if uses_from_list {
     Bus.from_list(cartridge, Keypad.new(), Display.new())
   } else {
     Bus.new(cartridge, Keypad.new(), Display.new())
@@ -167,11 +168,11 @@ spec fn last_written(steps: [Step], address: u16) -> u8 {
 }
 
 // From power-on, RAM never holds a byte that the program didn't put there, or one that's stale.
-pub fn run_then_read_ram(cartridge: [u8], is_reused: Bool, steps: [Step], address: u16) -> u8 {
+pub fn run_then_read_ram(cartridge: [u8], uses_from_list: Bool, steps: [Step], address: u16) -> u8 {
   require cartridge.size <= 1 << 30, address < 0x6000
   claim succeeds and result == last_written(steps, address)
 
-  var bus = power_on(cartridge, is_reused)
+  var bus = power_on(cartridge, uses_from_list)
   for done, step in steps {
     invariant bus.ram()[address % 0x2000] == last_written(steps[..done], address)
 
@@ -181,12 +182,12 @@ pub fn run_then_read_ram(cartridge: [u8], is_reused: Bool, steps: [Step], addres
   bus.read(address)
 }
 
-// Whatever a program has done, it can still fetch any byte of the cartridge as it was supplied.
-pub fn scribble_then_fetch(cartridge: [u8], is_reused: Bool, steps: [Step], at: Size) -> u8 {
+// Whatever a program has done, it can still read any byte of the cartridge as it was supplied.
+pub fn run_then_read_rom(cartridge: [u8], uses_from_list: Bool, steps: [Step], at: Size) -> u8 {
   require at < cartridge.size <= 1 << 30
   claim succeeds and result == cartridge[at]
 
-  var bus = power_on(cartridge, is_reused)
+  var bus = power_on(cartridge, uses_from_list)
   for step in steps {
     invariant bus.rom_byte(at) == cartridge[at]  // No step changes ROM.
 
@@ -440,11 +441,11 @@ pub fn look_then_read(edit bus: Bus<Keypad, Display>, address: u16) -> (u8?, u8)
 
 // Whatever a program has done, naming a bank shows each byte of the cartridge as it was supplied,
 // and none beyond its end.
-pub fn scribble_then_look(cartridge: [u8], is_reused: Bool, steps: [Step], at: Size) -> u8? {
+pub fn run_then_look(cartridge: [u8], uses_from_list: Bool, steps: [Step], at: Size) -> u8? {
   require cartridge.size <= 1 << 30, at < 1 << 30
   claim succeeds and result == cartridge.get(at)
 
-  var bus = power_on(cartridge, is_reused)
+  var bus = power_on(cartridge, uses_from_list)
   for step in steps {
     invariant bus.rom().get(at) == cartridge.get(at)  // No step changes ROM.
 
