@@ -1,7 +1,15 @@
 # phrasebus
 The memory bus of an imaginary electronic phrasebook, as a Stet package for emulators. It routes sixteen-bit addresses to mirrored RAM, a bank-switched cartridge of up to 1 GiB, and a simulated keypad and display. You supply the processor.
 
-Add it with `stet add DIR local/phrasebus`, where DIR is this folder.
+Make a project and add the package to it, where DIR is this folder:
+
+```sh
+stet new emulator tool empty
+cd emulator
+stet add DIR local/phrasebus
+```
+
+Then put this program, or any other on this page, in src/main.stet, and run `stet run`.
 
 ```stet
 import local/phrasebus { Bus }
@@ -49,6 +57,8 @@ demo/main.stet is a small phrasebook in three languages to start from. Build it 
 
 ## Saving and restoring
 `bus.save()` gives the machine's state as bytes, and `bus.restore(bytes)` puts it back. Storing them is up to you. This program prints "Run 1" the first time, "Run 2" the next, and so on. If its save is refused, it says why, exits with 1 and leaves the file as it was.
+
+It only builds once your project may write that file. In package.stet, add the line `may edit machine.save`, indented, under `limits src/main.stet`. If you already have a `may edit` line, add `machine.save` to that.
 
 ```stet
 import io
