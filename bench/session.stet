@@ -6,6 +6,8 @@
 // The number is how many million accesses to make. With `live`, each kind of access has its own
 // call of the bus, and jumps depend on what was read, as in a processor. With `replay`, a recording
 // goes through one call of `read` and one of `write`, so the bus can't guess what comes next.
+// Most of the time goes on the made-up processor's own branches, and on waiting for cartridge bytes
+// that aren't in the cache.
 import phrasebus { Bus, bank_size }
 import random
 import phrasebus/display { Display }

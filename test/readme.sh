@@ -41,9 +41,9 @@ check_refusal() {
 }
 
 check example1 "Hi"
-check example3 "40"
-check example4 "a device refused its part of the save"
-check example5 "8000: 48 69 00 FF -- -- -- --"
+check example3 "8000: 48 69 00 FF -- -- -- --"
+check example4 "40
+a device refused its part of the save"
 
 # Only the example that saves needs this line.
 limit="may edit machine.save"
